@@ -1,0 +1,151 @@
+// The rules of one step: which records are handed on, who is credited with them, and when the
+// understudy takes over. Nothing here depends on which of the two programs happens to write first.
+
+// One line, without its line ending.
+pub type Record = List<u8>
+
+// How a program came to an end.
+pub type Ending = exited(Int) | killed(Int) | hung | not_started(Text)
+
+// What went wrong at the first record that the learner's program isn't credited with.
+pub type Mistake =
+  | wrong(Record)    // It wrote this in place of the teacher's record.
+  | extra(Record)    // It wrote this after the teacher's last record.
+  | stopped(Ending)  // It ended too soon, or badly.
+
+pub type Verdict = undecided | flawless | mistaken(Mistake)
+
+pub type Relay {
+  // The records that the teacher's version has written so far, and whether that's all of them.
+  pub readonly expected: List<Record> = [],
+  pub readonly has_all_expected: Bool = false,
+  // The records that the learner's program has written, up to the verdict.
+  written: ProofOnly<List<Record>> = proof_only([]),
+  // Those of them that the teacher's version has yet to catch up with.
+  unjudged: Deque<Record> = Deque(),
+  pub readonly ending: Ending? = none,
+  pub readonly credited: Size = 0,
+  pub readonly verdict: Verdict = :undecided,
+} where credited <= expected.size
+  // Each credited record is one that the learner's program wrote, and is right.
+  claim @credited <= @written.size
+  claim every at in 0..@credited { @written[at] == @expected[at] }
+  // No record is lost while it waits to be judged.
+  claim if @verdict is :undecided {
+    @written.size == @credited + @unjudged.size
+      and every at in 0..@unjudged.size { @unjudged[at] == @written[@credited + at] }
+  }
+  // A verdict is true, and so the credit stops only where the right records do.
+  claim if @verdict is :flawless {
+    @has_all_expected
+      and @credited == @expected.size == @written.size
+      and @ending is some(:exited(0))
+  }
+  claim if @verdict is :mistaken(:wrong(record)) {
+    @credited < min(@expected.size, @written.size)
+      and record == @written[@credited]
+      and record != @expected[@credited]
+  }
+  claim if @verdict is :mistaken(:extra(record)) {
+    @has_all_expected
+      and @credited == @expected.size < @written.size
+      and record == @written[@credited]
+  }
+  claim if @verdict is :mistaken(:stopped(ending)) {
+    @ending == ending
+      and @credited == @written.size
+      and (ending is not :exited(0) or @credited < @expected.size)
+  }
+  // Records are only ever added to the output, at its end.
+  claim every method { @handed_on() >= (old self).handed_on() }
+  claim every method {
+    @expected.size >= (old @expected).size and @expected[..(old @expected).size] == old @expected
+  }
+
+pub fn Relay.new() -> Relay { Relay {} }
+
+fn Relay.handed_on(self) -> Size {
+  if @verdict is :mistaken(_) { @expected.size } else { @credited }
+}
+
+// The records that may go on to the next step: the learner's for as long as they're right, and the
+// understudy's from there on. A right record is the same as the teacher's, so one copy serves.
+pub fn Relay.output(self) -> [Record] {
+  claim result.size <= @expected.size and result == @expected[..result.size]
+  claim result.size == if @verdict is :mistaken(_) { @expected.size } else { @credited }
+
+  @expected[..@handed_on()]
+}
+
+pub fn Relay.is_output_complete(self) -> Bool {
+  claim result == (@has_all_expected and @output() == @expected)
+
+  // Whatever the verdict is, the next step isn't left waiting.
+  claim if @has_all_expected and @verdict is not :undecided { result }
+
+  @has_all_expected and @handed_on() == @expected.size
+}
+
+pub fn Relay.teacher_wrote(edit self, take record: Record) {
+  require not @has_all_expected
+  claim @expected == old @expected + [old record]
+  claim @written == old @written
+
+  @expected.push(record)
+  @judge()
+}
+
+pub fn Relay.teacher_finished(edit self) {
+  claim @has_all_expected and @expected == old @expected
+  claim @written == old @written
+  claim if @ending is not none { @verdict is not :undecided }
+
+  @has_all_expected = true
+  @judge()
+}
+
+// Whatever the program writes after its first mistake is ignored.
+pub fn Relay.learner_wrote(edit self, take record: Record) {
+  claim @expected == old @expected
+  claim @written
+    == if (old self).is_listening() { old @written + [old record] } else { old @written }
+
+  if not @is_listening() { return }
+  @written = proof_only(@written + [record])
+  @unjudged.push_back(record)
+  @judge()
+}
+
+// Only the first ending counts, since a program that has hung is then killed.
+pub fn Relay.learner_ended(edit self, take ending: Ending) {
+  claim @expected == old @expected and @written == old @written
+  claim if @has_all_expected { @verdict is not :undecided }
+
+  if @is_listening() { @ending = ending }
+  @judge()
+}
+
+pub fn Relay.is_listening(self) -> Bool { @verdict is :undecided and @ending is none }
+
+// Compares as many records as both programs have written, and gives the verdict once it's known.
+fn Relay.judge(edit self) {
+  if @verdict is not :undecided { return }
+  while @credited < @expected.size and @unjudged.pop_front() is some(record) {
+    if record != @expected[@credited] {
+      @verdict = :mistaken(:wrong(record))
+      return
+    }
+
+    @credited += 1
+  }
+
+  if @unjudged.first() is some(record) {
+    if @has_all_expected { @verdict = :mistaken(:extra(record)) }
+  } else if @ending is some(ending) {
+    if ending is not :exited(0) or @credited < @expected.size {
+      @verdict = :mistaken(:stopped(ending))
+    } else if @has_all_expected {
+      @verdict = :flawless
+    }
+  }
+}

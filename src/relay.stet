@@ -1,8 +1,6 @@
 // The rules of one step: which records are handed on, who is credited with them, and when the
 // understudy takes over. Nothing here depends on which of the two programs happens to write first.
-
-// One line, without its line ending.
-pub type Record = List<u8>
+import ./lines { Record }
 
 // How a program came to an end.
 pub type Ending = exited(Int) | killed(Int) | hung | not_started(Text)

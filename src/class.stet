@@ -1,0 +1,44 @@
+// A class's folder, and the list of steps in its class.json.
+import json { Json }
+import settings
+import unicode
+
+// A shell command, and the folder that it runs in.
+pub data Program { command: Text, folder: Path }
+
+pub data Step { title: Text, learner: Text, program: Program, understudy: Program }
+
+type CommandLine = Text where not it.is_blank() and not it.has('\0'), "must be a shell command"
+
+// A learner's name is also the name of their folders.
+type Name = Text where is_folder_name(it), "must be usable as a folder's name"
+
+fn is_folder_name(name: Str) -> Bool {
+  not (name.is_blank() or name == "." or name == ".." or name.has('/') or name.has('\0'))
+}
+
+data Entry { title: Text, learner: Name, command: CommandLine, understudy: CommandLine }
+
+data Roster { steps: List<Entry> }
+  where not steps.is_empty(), "there has to be at least one step",
+    has_distinct_learners(steps), "each learner writes one step, so their names have to differ"
+
+Roster is Json
+
+fn has_distinct_learners(entries: [Entry]) -> Bool {
+  Set.of(entries.map(entry => unicode.name_key(entry.learner))).size == entries.size
+}
+
+// Each learner works in a folder of their own, so that a file which their program writes can't
+// disturb the understudy beside it. That folder may be a link, as to their home.
+pub fn load(folder: Path) -> List<Step> {
+  settings.json_file<Roster>("{folder}/class.json").steps.map(entry => {
+    learners_folder: Path = "{folder}/learners/{entry.learner}"
+    Step {
+      title: entry.title,
+      learner: entry.learner,
+      program: Program { command: entry.command, folder: learners_folder.any_links() },
+      understudy: Program { command: entry.understudy, folder: "{folder}/teacher" },
+    }
+  })
+}

@@ -5,6 +5,17 @@ import ./lines { Record }
 // How a program came to an end.
 pub type Ending = exited(Int) | killed(Int) | hung | not_started(Text)
 
+// Finishes a sentence whose subject is the program.
+pub fn Ending.describe(self) -> Text {
+  match self {
+    :exited(0) => "ended"
+    :exited(code) => "stopped with exit code {code}"
+    :killed(signal) => "was killed by signal {signal}"
+    :hung => "hung"
+    :not_started(reason) => "couldn't be started in its folder ({reason})"
+  }
+}
+
 // What went wrong at the first record that the learner's program isn't credited with.
 pub type Mistake =
   | wrong(Record)    // It wrote this in place of the teacher's record.

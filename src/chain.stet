@@ -1,0 +1,114 @@
+// Runs both versions of every step at once, and moves the records between them.
+//
+// A program that's slow to read never holds up another, since each is fed at its own pace from the
+// records that the step before has handed on.
+import children { Children }
+import ./class { Step }
+import ./lines { Record }
+import ./process { Process }
+import ./relay { Ending, Relay }
+
+const batch_bytes = 16 << 10
+
+type Role = teacher | learner
+
+// Names one of the running programs.
+data Key { step: Size, role: Role }
+
+// What came of one step. `errors` is the end of the learner's standard error.
+pub data Turn { relay: Relay, errors: List<u8> }
+
+// Without the teacher's version nothing is known to be right, so nobody can be judged.
+pub data UnderstudyFailed { step: Size, ending: Ending, errors: List<u8> }
+
+type Chain { running: Children<Key>, processes: Map<Key, Process> = Map(), relays: List<Relay> }
+
+// Returns a Turn for each step, once all of the programs are gone.
+pub fn run(steps: [Step], receipts: [Record]) -> List<Turn> {
+  var chain = Chain { running: Children<Key>.new(batch_bytes), relays: steps.map(_ => Relay.new()) }
+
+  // The understudies start first, in case a learner's program uses up the system's processes.
+  for at, step in steps {
+    chain.start(Key { step: at, role: :teacher }, step.understudy)
+  }
+
+  for at, step in steps { chain.start(Key { step: at, role: :learner }, step.program) }
+  chain.play(receipts) catch e {
+    chain.running.stop_all()
+    fail e
+  }
+
+  chain.into_turns()
+}
+
+fn Chain.start(edit self, key: Key, program: class.Program) {
+  @processes[key] = Process {}
+  if not @running.add(key, process.start(program)) { panic("each program is started once") }
+}
+
+fn Chain.play(edit self, receipts: [Record]) {
+  while not @running.is_empty() {
+    for key in @processes.keys() { @feed(key, receipts) }
+    @running.wait()
+    while @running.next() is some(event) { @handle(event) }
+    for step, relay in @relays {
+      if not relay.is_listening() { @running.stop(Key { step, role: :learner }) }
+    }
+  }
+}
+
+fn Chain.is_input_complete(self, step: Size) -> Bool {
+  step == 0 or @relays[step - 1].is_output_complete()
+}
+
+fn Chain.feed(edit self, key: Key, receipts: [Record]) {
+  is_complete = @is_input_complete(key.step)
+  input = if key.step == 0 { receipts } else { @relays[key.step - 1].output() }
+  edit fed = @processes[key]
+  while fed.sent < input.size and not fed.is_input_full {
+    batch = lines.first_batch(input[fed.sent..], batch_bytes)
+    match @running.send(key, lines.join(batch)) {
+      :queued => fed.sent += batch.size
+      :full | :closed => fed.is_input_full = true
+    }
+  }
+
+  if is_complete and fed.sent == input.size { @running.close(key) }
+}
+
+fn Chain.handle(edit self, event: children.Event<Key>) {
+  match event {
+    :output(key, chunk) => for record in take @processes[key].output.add(chunk) {
+      @hear(key, record)
+    }
+    :error(key, chunk) => @processes[key].add_errors(chunk)
+    :writable(key) => @processes[key].is_input_full = false
+    :exited(key, result) => @end(key, process.ending_of(result.status))
+  }
+}
+
+fn Chain.hear(edit self, key: Key, take record: Record) {
+  match key.role {
+    :teacher => @relays[key.step].teacher_wrote(record)
+    :learner => @relays[key.step].learner_wrote(record)
+  }
+}
+
+fn Chain.end(edit self, key: Key, ending: Ending) {
+  // A last line needs no line ending, unless a crash may have cut it short.
+  if ending is :exited(0) and @processes[key].output.end_line() is some(last) { @hear(key, last) }
+  match key.role {
+    :learner => @relays[key.step].learner_ended(ending)
+    :teacher if ending is :exited(0) => @relays[key.step].teacher_finished()
+    :teacher => fail UnderstudyFailed { step: key.step, ending, errors: @processes[key].errors }
+  }
+}
+
+fn Chain.into_turns(take self) -> List<Turn> {
+  var turns = List<Turn>()
+  for step, relay in take @relays {
+    turns.push(Turn { relay, errors: @processes[Key { step, role: :learner }].errors })
+  }
+
+  turns
+}

@@ -1,0 +1,26 @@
+# Helpers for the scripts beside this file, which run the built program, $PROGRAM, in an empty folder.
+
+fail() { echo "$*"; exit 1; }
+
+new_class() { rm -rf class; mkdir -p class/teacher; entries=; }
+
+# add_step LEARNER THEIR_SCRIPT TEACHERS_SCRIPT
+add_step() {
+  mkdir -p "class/learners/$1"
+  printf '%s\n' "$2" > "class/learners/$1/step.sh"
+  printf '%s\n' "$3" > "class/teacher/$1.sh"
+  entries="${entries:+$entries,}{\"title\": \"Step\", \"learner\": \"$1\","
+  entries="$entries \"command\": \". ./step.sh\", \"understudy\": \". ./$1.sh\"}"
+  printf '{"steps": [%s]}\n' "$entries" > class/class.json
+}
+
+# run_class EXIT_CODE ARGUMENTS... leaves what the program printed in the files out and err.
+run_class() {
+  expected_code=$1
+  shift
+  code=0
+  "$PROGRAM" class "$@" > out 2> err || code=$?
+  [ "$code" = "$expected_code" ] || fail "expected exit code $expected_code, but got $code: $(cat err)"
+}
+
+expect_text() { grep -qF -- "$2" "$1" || fail "expected '$2' in $1, but got: $(head -c 2000 "$1")"; }

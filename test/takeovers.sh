@@ -1,0 +1,35 @@
+#!/bin/sh
+# Real programs that go wrong in different ways, all in one chain.
+set -eu
+. "$(dirname "$0")/common.sh"
+
+seq 1 20000 > receipts
+add_one='awk "{ print \$1 + 1 }"'
+
+# Each learner who reads all of their input keeps a copy of it.
+new_class
+add_step right "tee seen | $add_one" "$add_one"
+add_step wrong 'awk "{ print NR == 7000 ? 0 : \$1 + 1 }"' "$add_one"
+add_step crashes "head -n 5 | $add_one; printf 9; kill -SEGV \$\$" "$add_one"
+add_step quits "head -n 3 | $add_one" "$add_one"
+add_step adds "$add_one; echo done" "$add_one"
+add_step absent '' "$add_one"
+add_step last "cat > seen; $add_one seen" "$add_one"
+rm -r class/learners/absent
+run_class 0 receipts
+seq 8 20007 | cmp - out
+cmp receipts class/learners/right/seen
+seq 7 20006 | cmp - class/learners/last/seen
+[ ! -s err ] || fail "the class saw: $(cat err)"
+
+# Neither program has to read all of its input.
+new_class
+add_step first 'head -n 2' 'head -n 2'
+run_class 0 receipts
+seq 1 2 | cmp - out
+
+new_class
+add_step ana cat 'head -n 2; exit 3'
+run_class 1 receipts
+expect_text err 'stopped with exit code 3, so nobody was judged'
+[ ! -s out ] || fail "a broken understudy still gave a budget"

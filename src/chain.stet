@@ -3,12 +3,21 @@
 // A program that's slow to read never holds up another, since each is fed at its own pace from the
 // records that the step before has handed on.
 import children { Children }
+import tasks
 import ./class { Step }
 import ./lines { Record }
 import ./process { Process }
 import ./relay { Ending, Relay }
 
 const batch_bytes = 16 << 10
+
+// How often the programs' clocks are looked at.
+const tick = 50ms
+
+// A hung understudy ends the run for everybody, so it gets this many times a learner's patience.
+const understudy_patience_factor = 10
+
+pub data Limits { patience: Duration }
 
 type Role = teacher | learner
 
@@ -21,11 +30,20 @@ pub data Turn { relay: Relay, errors: List<u8> }
 // Without the teacher's version nothing is known to be right, so nobody can be judged.
 pub data UnderstudyFailed { step: Size, ending: Ending, errors: List<u8> }
 
-type Chain { running: Children<Key>, processes: Map<Key, Process> = Map(), relays: List<Relay> }
+type Chain {
+  limits: Limits,
+  running: Children<Key>,
+  processes: Map<Key, Process> = Map(),
+  relays: List<Relay>,
+}
 
 // Returns a Turn for each step, once all of the programs are gone.
-pub fn run(steps: [Step], receipts: [Record]) -> List<Turn> {
-  var chain = Chain { running: Children<Key>.new(batch_bytes), relays: steps.map(_ => Relay.new()) }
+pub fn run(steps: [Step], receipts: [Record], limits: Limits) -> List<Turn> {
+  var chain = Chain {
+    limits,
+    running: Children<Key>.new(batch_bytes),
+    relays: steps.map(_ => Relay.new()),
+  }
 
   // The understudies start first, in case a learner's program uses up the system's processes.
   for at, step in steps {
@@ -49,12 +67,48 @@ fn Chain.start(edit self, key: Key, program: class.Program) {
 fn Chain.play(edit self, receipts: [Record]) {
   while not @running.is_empty() {
     for key in @processes.keys() { @feed(key, receipts) }
-    @running.wait()
+    @wait()
     while @running.next() is some(event) { @handle(event) }
+    for key in @processes.keys() {
+      if @has_hung(key) { @end(key, :hung) }
+    }
+
     for step, relay in @relays {
       if not relay.is_listening() { @running.stop(Key { step, role: :learner }) }
     }
   }
+}
+
+// Waits for the programs, and charges that time to the ones that are holding up their steps.
+fn Chain.wait(edit self) {
+  began = Clock.monotonic()
+  tasks.limit_waits(tick, () => @running.wait())
+
+  // Any more than a tick means that the runner itself was held up, as by Ctrl-Z.
+  waited = min(Clock.monotonic() - began, tick)
+  for key in @processes.keys() {
+    if @is_holding_up(key) { @processes[key].idle += waited }
+  }
+}
+
+// A program may read all of its input before it writes, or keep its output in a buffer until then.
+// So it's never at fault while an earlier step has more to send. Nor does a learner have to be
+// quicker than the teacher.
+fn Chain.is_holding_up(self, key: Key) -> Bool {
+  relay = @relays[key.step]
+  @is_input_complete(key.step) and match key.role {
+    :teacher => not relay.has_all_expected
+    :learner => relay.has_all_expected and relay.is_listening()
+  }
+}
+
+fn Chain.has_hung(self, key: Key) -> Bool {
+  patience = match key.role {
+    :teacher => @limits.patience * understudy_patience_factor
+    :learner => @limits.patience
+  }
+
+  @is_holding_up(key) and @processes[key].idle >= patience
 }
 
 fn Chain.is_input_complete(self, step: Size) -> Bool {
@@ -82,12 +136,16 @@ fn Chain.handle(edit self, event: children.Event<Key>) {
       @hear(key, record)
     }
     :error(key, chunk) => @processes[key].add_errors(chunk)
-    :writable(key) => @processes[key].is_input_full = false
+    :writable(key) => {
+      @processes[key].is_input_full = false
+      @processes[key].idle = 0s
+    }
     :exited(key, result) => @end(key, process.ending_of(result.status))
   }
 }
 
 fn Chain.hear(edit self, key: Key, take record: Record) {
+  @processes[key].idle = 0s
   match key.role {
     :teacher => @relays[key.step].teacher_wrote(record)
     :learner => @relays[key.step].learner_wrote(record)

@@ -1,4 +1,4 @@
-// understudy CLASS [RECEIPTS]
+// understudy CLASS [RECEIPTS] [--patience DURATION]
 //
 // Runs the receipts through the learners' programs, with the teacher's versions standing by.
 import cli
@@ -10,11 +10,17 @@ import ./lines { Record }
 
 // Runs a class's programs as one pipeline, with the teacher's versions as understudies.
 data Options {
-  class: cli.File,      // the folder that has class.json, teacher/ and learners/
-  receipts: cli.File?,  // the first step's input, if it isn't standard input
+  class: cli.File,          // the folder that has class.json, teacher/ and learners/
+  receipts: cli.File?,      // the first step's input, if it isn't standard input
+  patience: Patience = 3s,  // how long a learner's program may keep the class waiting
 }
 
-Options is cli.Cli { class as "CLASS", receipts as "RECEIPTS" }
+type Patience = Duration where it > 0s, "must be more than 0s"
+
+Options is cli.Cli {
+  class as "CLASS", receipts as "RECEIPTS"
+  patience as "--patience DURATION"
+}
 
 table Failure       | exit_code: u8 {
   understudy_failed | 1
@@ -43,7 +49,8 @@ fn main() -> u8 {
   options = cli.read<Options>("understudy") catch e { return cli.report(e) }
   steps = class.load(options.class.path()) catch e { return report(:bad_setup, "{e}") }
   receipts = read_receipts(options.receipts) catch e { return report(:bad_setup, "{e}") }
-  turns = chain.run(steps, receipts) catch e { return report_understudy(steps, e) }
+  limits = chain.Limits { patience: options.patience }
+  turns = chain.run(steps, receipts, limits) catch e { return report_understudy(steps, e) }
   last = turns.last() else panic("a class has at least one step")
   io.write_stdout(lines.join(last.relay.output())) catch e {
     return report(:output_lost, "the display is incomplete: {e}")

@@ -14,6 +14,8 @@ pub data Process {
   output: Splitter = Splitter.new(),
   // The end of what it has written to standard error.
   errors: List<u8> = [],
+  // How long it has kept the class waiting, since it last took input or wrote a record.
+  idle: Duration = 0s,
 }
 
 pub fn Process.add_errors(edit self, bytes: [u8]) {

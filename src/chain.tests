@@ -1,0 +1,118 @@
+// These tests run a chain of scripted programs, in simulated time.
+import exec { FakeExec, FakeStreams, Script, ScriptStep, Scripts }
+import ./class { Program }
+import ./relay { Verdict }
+
+with Exec, Scripts = FakeExec.new(), Net = FakeStreams.new()
+
+const hang = ScriptStep.sleep(24h)
+const limits = Limits { patience: 3s }
+
+fn scripted(command: Str, steps: [ScriptStep], code: Int = 0) -> Program {
+  Exec.register("/bin/sh", Script { steps: copy steps, code }, [command])
+  Program { command, folder: "." }
+}
+
+fn step_of(name: Str, learner: [ScriptStep], teacher: [ScriptStep], code: Int = 0) -> Step {
+  Step {
+    title: name,
+    learner: name,
+    program: scripted(name, learner, code),
+    understudy: scripted("{name}'s understudy", teacher),
+  }
+}
+
+fn input_of(command: Str) -> Text {
+  Exec.stdin_of(Exec.calls.find_where(words => words.has(command)) else panic("it never ran"))
+}
+
+fn judged(steps: [Step]) -> List<(Int, Verdict)> {
+  run(steps, [copy "r".bytes], limits).map(turn => (Int(turn.relay.credited), turn.relay.verdict))
+}
+
+const hung = Verdict.mistaken(:stopped(:hung))
+
+test "a hang costs the class its patience, and is blamed on nobody else" {
+  began = Clock.monotonic()
+  both: List<ScriptStep> = [:read_to_end, :stdout("a\nb\n")]
+  steps = [
+    step_of("Ana", [:stdout("a\nb"), hang], both),
+    step_of("Bia", [hang], both),
+    step_of("Caio", [:read_to_end, :sleep(2s), :stdout("a\nb\n")], both),
+  ]
+
+  expect judged(steps) == [(1, hung), (0, hung), (2, :flawless)]
+  expect input_of("Caio") == "a\nb\n"
+  expect 8s <= Clock.monotonic() - began < 10s
+}
+
+test "a program that keeps writing right records hasn't hung" {
+  slow: List<ScriptStep> = [:sleep(2s), :stdout("a\n"), :sleep(2s), :stdout("b\n"), :sleep(2s)]
+  expect judged([step_of("Ana", slow, [:stdout("a\nb\n")])]) == [(2, :flawless)]
+}
+
+test "a learner needn't be quicker than the teacher" {
+  teacher: List<ScriptStep> = [:stdout("a\n"), :sleep(20s), :stdout("b\n")]
+  expect judged([step_of("Ana", [:sleep(22s), :stdout("a\nb\n")], teacher)]) == [(2, :flawless)]
+}
+
+test "a program that never ends keeps the credit for its records" {
+  expect judged([step_of("Ana", [:stdout("a\n"), hang], [:stdout("a\n")])]) == [(1, hung)]
+}
+
+test "a teacher's version that hangs ends the run" {
+  expect judged([step_of("Ana", [:stdout("a\n")], [:stdout("a\n"), hang])]) fails UnderstudyFailed {
+    step: 0,
+    ending: :hung,
+    ..,
+  }
+}
+
+type Slip = no_slip | skips | repeats | garbles | crashes | hangs
+type Position = Int where 0 <= it <= 2
+
+// Each teacher writes three records. The learner gets `right` of them right, and then slips.
+data Plan { right: Position, slip: Slip, is_learner_slow: Bool, is_teacher_slow: Bool }
+type Plans = List<Plan> where 1 <= it.size <= 4
+
+fn records_of(step: Int, numbers: [Int]) -> Text {
+  numbers.map(number => "{step}.{number}\n").join("")
+}
+
+fn Plan.as_step(self, step: Int) -> Step {
+  all = [0, 1, 2]
+  after: ScriptStep = match @slip {
+    :no_slip => :stdout(records_of(step, all[@right..]))
+    :skips => :stdout(records_of(step, all[@right + 1..]))
+    :repeats => :stdout(records_of(step, [@right - 1] + all[@right..]))
+    :garbles => :stdout("?" + records_of(step, all[@right..]))
+    :crashes => :stdout(records_of(step, [@right]).trim())
+    :hangs => hang
+  }
+
+  delay = if @is_learner_slow { 1s } else { 0s }
+  teachers_delay = if @is_teacher_slow { 5s } else { 0s }
+  step_of(
+    "learner {step}",
+    [:read_to_end, :stdout(records_of(step, all[..@right])), :sleep(delay), after],
+    [:read_to_end, :sleep(teachers_delay), :stdout(records_of(step, all))],
+    code: if @slip is :crashes { 1 } else { 0 },
+  )
+}
+
+test "in any class, everybody gets correct input and just the credit they earned" (plans: Plans) {
+  set_time_limit(120s)
+  var steps = List<Step>()
+  for step, plan in plans { steps.push(plan.as_step(step)) }
+  turns = run(steps, [copy "r".bytes], limits)
+  for step, plan in plans {
+    input = if step == 0 { "r\n" } else { records_of(step - 1, [0, 1, 2]) }
+    expect input_of("learner {step}") == input and input_of("learner {step}'s understudy") == input
+
+    relay = turns[step].relay
+    expect lines.join(relay.output()) == records_of(step, [0, 1, 2]).bytes
+    expect relay.credited == if plan.slip is :no_slip { 3 } else { plan.right }
+    expect (relay.verdict is :flawless) == (plan.slip is :no_slip)
+    expect (relay.verdict == hung) == (plan.slip is :hangs)
+  }
+}

@@ -17,7 +17,11 @@ const tick = 50ms
 // A hung understudy ends the run for everybody, so it gets this many times a learner's patience.
 const understudy_patience_factor = 10
 
-pub data Limits { patience: Duration }
+// How far a learner's unfinished line may outgrow the right one before it's judged as it stands.
+const overrun_bytes = 64 << 10
+
+// `memory` is in bytes, and applies to the learners' programs.
+pub data Limits { patience: Duration, memory: Int? = none }
 
 type Role = teacher | learner
 
@@ -61,7 +65,8 @@ pub fn run(steps: [Step], receipts: [Record], limits: Limits) -> List<Turn> {
 
 fn Chain.start(edit self, key: Key, program: class.Program) {
   @processes[key] = Process {}
-  if not @running.add(key, process.start(program)) { panic("each program is started once") }
+  memory = if key.role is :learner { @limits.memory } else { none }
+  if not @running.add(key, process.start(program, memory)) { panic("each program is started once") }
 }
 
 fn Chain.play(edit self, receipts: [Record]) {
@@ -73,9 +78,24 @@ fn Chain.play(edit self, receipts: [Record]) {
       if @has_hung(key) { @end(key, :hung) }
     }
 
-    for step, relay in @relays {
-      if not relay.is_listening() { @running.stop(Key { step, role: :learner }) }
-    }
+    for step in 0..@relays.size { @restrain_learner(step) }
+  }
+}
+
+// Stops a learner's program once it has been judged. Until then, this keeps one that prints without
+// end from filling the runner's memory: it's left to wait on a full pipe for the teacher.
+fn Chain.restrain_learner(edit self, step: Size) {
+  key = Key { step, role: :learner }
+  edit relay = @relays[step]
+  edit output = @processes[key].output
+  is_overrun = output.unfinished.size > (relay.next_expected()?.size else 0) + overrun_bytes
+  can_judge = relay.next_expected() is not none or relay.has_all_expected
+  if is_overrun and can_judge and output.end_line() is some(line) { relay.learner_wrote(line) }
+
+  if relay.is_listening() {
+    @running.pause(key, :output, relay.is_learner_ahead() or is_overrun)
+  } else {
+    @running.stop(key)
   }
 }
 

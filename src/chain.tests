@@ -68,6 +68,19 @@ test "a teacher's version that hangs ends the run" {
   }
 }
 
+test "a line that never ends is judged without waiting for its end" {
+  endless: List<ScriptStep> = [:stdout("a\n"), :stdout("b".repeat(3 * overrun_bytes)), hang]
+  delay = each(0s, 5s)
+  expect judged([step_of("Ana", endless, [:sleep(delay), :stdout("a\nb\n")])])[0]
+    is (1, :mistaken(:wrong(_)))
+}
+
+test "a long line is fine if the teacher's is as long" {
+  line = ScriptStep.stdout("b".repeat(3 * overrun_bytes) + "\n")
+  step = step_of("Ana", [line, line], [:sleep(each(0s, 5s)), line, line])
+  expect judged([step]) == [(2, :flawless)]
+}
+
 type Slip = no_slip | skips | repeats | garbles | crashes | hangs
 type Position = Int where 0 <= it <= 2
 

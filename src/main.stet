@@ -1,8 +1,9 @@
-// understudy CLASS [RECEIPTS] [--patience DURATION]
+// understudy CLASS [RECEIPTS] [--patience DURATION] [--memory SIZE]
 //
 // Runs the receipts through the learners' programs, with the teacher's versions standing by.
 import cli
 import io
+import settings
 import system
 import ./chain
 import ./class { Step }
@@ -13,13 +14,25 @@ data Options {
   class: cli.File,          // the folder that has class.json, teacher/ and learners/
   receipts: cli.File?,      // the first step's input, if it isn't standard input
   patience: Patience = 3s,  // how long a learner's program may keep the class waiting
+  memory: Memory?,          // the most that a learner's program may allocate, such as 500M
 }
 
 type Patience = Duration where it > 0s, "must be more than 0s"
+type Memory = Text where bytes_of(it) is some(bytes) and bytes > 0, "must be a size, such as 500M"
+
+fn bytes_of(size: Str) -> Int? { settings.SizeBase.binary.parse_size(size) }
 
 Options is cli.Cli {
   class as "CLASS", receipts as "RECEIPTS"
   patience as "--patience DURATION"
+  memory as "--memory SIZE"
+}
+
+fn Options.limits(self) -> chain.Limits {
+  chain.Limits {
+    patience: @patience,
+    memory: if @memory is some(size) { bytes_of(size) } else { none },
+  }
 }
 
 table Failure       | exit_code: u8 {
@@ -49,7 +62,7 @@ fn main() -> u8 {
   options = cli.read<Options>("understudy") catch e { return cli.report(e) }
   steps = class.load(options.class.path()) catch e { return report(:bad_setup, "{e}") }
   receipts = read_receipts(options.receipts) catch e { return report(:bad_setup, "{e}") }
-  limits = chain.Limits { patience: options.patience }
+  limits = options.limits()
   turns = chain.run(steps, receipts, limits) catch e { return report_understudy(steps, e) }
   last = turns.last() else panic("a class has at least one step")
   io.write_stdout(lines.join(last.relay.output())) catch e {

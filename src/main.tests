@@ -65,3 +65,10 @@ test "nothing runs without a class and its receipts" {
     expect Exec.calls.is_empty()
   })
 }
+
+test "a limit has to make sense" {
+  with_class(() => {
+    result = run_command("night receipts {each("--patience 0s", "--memory 0", "--memory lots")}")
+    expect result.exit_code == 2 and result.stderr.contains("must be")
+  })
+}

@@ -23,12 +23,20 @@ pub fn Process.add_errors(edit self, bytes: [u8]) {
   if @errors.size > kept_error_bytes { @errors.remove_range(0, @errors.size - kept_error_bytes) }
 }
 
-pub fn start(program: Program) -> exec.StartResult {
+// `memory` limits each of the program's processes, in bytes.
+pub fn start(program: Program, memory: Int?) -> exec.StartResult {
+  // A crash is routine here, and shouldn't leave a core file.
+  var limits: List<exec.ResourceLimit> = [exec.ResourceLimit { resource: :core, soft: 0, hard: 0 }]
+  if memory is some(bytes) {
+    limits.push(exec.ResourceLimit { resource: :heap, soft: bytes, hard: bytes })
+  }
+
   options = exec.Start {
     input: :pipe,
     output: :pipe,
     error: :pipe,  // A learner's traceback is private.
     folder: program.folder,
+    limits,
     // Whatever the program starts ends with it, even if it detaches or the runner is killed.
     group: :tree(0s),
     // Otherwise the right records that a Python program printed before it hung would die with it.

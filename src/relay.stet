@@ -136,6 +136,12 @@ pub fn Relay.learner_ended(edit self, take ending: Ending) {
 
 pub fn Relay.is_listening(self) -> Bool { @verdict is :undecided and @ending is none }
 
+// Whether the learner's program has written a record that can't be judged yet.
+pub fn Relay.is_learner_ahead(self) -> Bool { not @unjudged.is_empty() }
+
+// The teacher's record at the first position that the learner isn't credited with.
+pub fn Relay.next_expected(self) -> read Record? { @expected.get(@credited) }
+
 // Compares as many records as both programs have written, and gives the verdict once it's known.
 fn Relay.judge(edit self) {
   if @verdict is not :undecided { return }

@@ -1,0 +1,21 @@
+#!/bin/sh
+# Programs that print or allocate without end.
+set -eu
+. "$(dirname "$0")/common.sh"
+
+seq 1 100 > receipts
+
+# The floods go on for as long as the first teacher's version sleeps. It then notes the peak memory
+# of the runner, which is the parent of the process that tracks it.
+note_peak='grep VmHWM "/proc/$(awk "/^PPid/ { print \$2 }" /proc/$PPID/status)/status" > peak'
+new_class
+add_step lines 'yes 1' "sleep 2; $note_peak; cat"
+add_step one_line 'cat /dev/zero' cat
+add_step errors 'yes oops >&2' cat
+add_step hoards 'awk "BEGIN { s = 1; while (1) s = s s }" 2> why' cat
+run_class 0 receipts --patience 1s --memory 100M
+cmp receipts out
+[ ! -s err ] || fail "the class saw: $(head -n 3 err)"
+expect_text class/learners/hoards/why memory
+peak_kb=$(awk '{ print $2 }' class/teacher/peak)
+[ "$peak_kb" -lt 100000 ] || fail "the runner grew to $peak_kb KB"

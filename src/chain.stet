@@ -160,7 +160,7 @@ fn Chain.handle(edit self, event: children.Event<Key>) {
       @processes[key].is_input_full = false
       @processes[key].idle = 0s
     }
-    :exited(key, result) => @end(key, process.ending_of(result.status))
+    :exited(key, result) => @end(key, process.ending_of(result))
   }
 }
 

@@ -46,8 +46,10 @@ pub fn start(program: Program, memory: Int?) -> exec.StartResult {
   exec.start(exec.any_program("/bin/sh", ["-c", "--", program.command]), options)
 }
 
-pub fn ending_of(status: exec.ExitStatus) -> Ending {
-  match status {
+pub fn ending_of(result: exec.RunResult) -> Ending {
+  match result.status {
+    // What it left behind was killed, and may have had more to write.
+    :exited(0) if not result.complete => :left_running
     :exited(code) => :exited(code)
     :killed(signal) => :killed(signal)
     :failed(reason) => :not_started("{reason}")

@@ -3,7 +3,7 @@
 import ./lines { Record }
 
 // How a program came to an end.
-pub type Ending = exited(Int) | killed(Int) | hung | not_started(Text)
+pub type Ending = exited(Int) | killed(Int) | hung | left_running | not_started(Text)
 
 // Finishes a sentence whose subject is the program.
 pub fn Ending.describe(self) -> Text {
@@ -12,6 +12,7 @@ pub fn Ending.describe(self) -> Text {
     :exited(code) => "stopped with exit code {code}"
     :killed(signal) => "was killed by signal {signal}"
     :hung => "hung"
+    :left_running => "ended while a process that it had started was still running"
     :not_started(reason) => "couldn't be started in its folder ({reason})"
   }
 }

@@ -33,3 +33,9 @@ add_step ana cat 'head -n 2; exit 3'
 run_class 1 receipts
 expect_text err 'stopped with exit code 3, so nobody was judged'
 [ ! -s out ] || fail "a broken understudy still gave a budget"
+
+# Output that may have been cut short is never passed off as the whole.
+new_class
+add_step ana cat 'head -n 2; (sleep 5; echo 3) &'
+run_class 1 receipts
+expect_text err 'ended while a process that it had started was still running'

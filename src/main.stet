@@ -7,6 +7,7 @@ import settings
 import system
 import ./chain
 import ./class { Step }
+import ./display { Credit }
 import ./lines { Record }
 
 // Runs a class's programs as one pipeline, with the teacher's versions as understudies.
@@ -58,14 +59,20 @@ fn report_understudy(steps: [Step], failure: chain.UnderstudyFailed) -> u8 {
   report(:understudy_failed, "{what}, so nobody was judged")
 }
 
+fn show(steps: [Step], turns: [chain.Turn]) {
+  var credits = List<Credit>()
+  for at, step in steps { credits.push(Credit.new(step, turns[at].relay)) }
+  last = turns.last() else panic("a class has at least one step")
+  io.write_stdout(display.render(last.relay.output(), credits))
+}
+
 fn main() -> u8 {
   options = cli.read<Options>("understudy") catch e { return cli.report(e) }
   steps = class.load(options.class.path()) catch e { return report(:bad_setup, "{e}") }
   receipts = read_receipts(options.receipts) catch e { return report(:bad_setup, "{e}") }
   limits = options.limits()
   turns = chain.run(steps, receipts, limits) catch e { return report_understudy(steps, e) }
-  last = turns.last() else panic("a class has at least one step")
-  io.write_stdout(lines.join(last.relay.output())) catch e {
+  show(steps, turns) catch e {
     return report(:output_lost, "the display is incomplete: {e}")
   }
 

@@ -36,13 +36,42 @@ fn answer_as_teacher() {
   answer("sum", budget)
 }
 
+fn display_for(anas_credit: Int) -> Text {
+  bar = [
+    "░░░░░░░░░░░░░░░░░░░░", "██████░░░░░░░░░░░░░░", "█████████████░░░░░░░", "████████████████████",
+  ]
+  """
+    {budget}
+    Step       Learner  Own records  Understudy's
+    1. Tidy    Ana                {anas_credit}             {3 - anas_credit}  {bar[anas_credit]}
+    2. Add up  Bia                2             0  ████████████████████
+
+    """
+}
+
+// What Ana's program does, and how many records that earns.
+table Case         | output: Str       | code: Int | credit: Int {
+  right            | "a\nb\nc\n"       | 0         | 3
+  cr_lf            | "a\r\nb\r\nc\r\n" | 0         | 3
+  no_last_newline  | "a\nb\nc"         | 0         | 3
+  silent           | ""                | 0         | 0
+  quits            | "a\n"             | 0         | 1
+  crashes_mid_line | "a\nb"            | 1         | 1
+  crashes_at_end   | "a\nb\nc\n"       | 1         | 3
+  wrong            | "a\nx\nc\n"       | 0         | 1
+  trailing_space   | "a\nb\nc \n"      | 0         | 2
+  repeats          | "a\na\nb\nc\n"    | 0         | 1
+  skips            | "b\nc\n"          | 0         | 0
+  extra            | "a\nb\nc\nd\n"    | 0         | 3
+}
+
 test "whatever one learner does, the next gets correct input and the budget is finished" {
   with_class(() => {
     answer_as_teacher()
     answer("bia", budget)
-    output = each(tidied, "a\nb\nc", "", "a\n", "a\nb", "a\nx\nc\n", "a\na\nb\nc\n", "a\nb\nc\nd\n")
-    play("ana", [:read_to_end, :stdout(output)], code: each(0, 1))
-    expect run_command("night receipts") == CommandResult { stdout: budget }
+    case = each(Case.all)
+    play("ana", [:read_to_end, :stdout(case.output), :stderr("secret\n")], code: case.code)
+    expect run_command("night receipts") == CommandResult { stdout: display_for(case.credit) }
     expect input_of("tidy") == receipts and input_of("sum") == tidied and input_of("bia") == tidied
   })
 }

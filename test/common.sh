@@ -24,3 +24,11 @@ run_class() {
 }
 
 expect_text() { grep -qF -- "$2" "$1" || fail "expected '$2' in $1, but got: $(head -c 2000 "$1")"; }
+
+# The budget is what comes before the display's blank line.
+budget() { sed '/^$/,$d' out; }
+
+# expect_credit LEARNER OWN UNDERSTUDYS
+expect_credit() {
+  grep -Eq "^[0-9]+\. .* $1 +$2 +$3( |\$)" out || fail "$1 should have $2 and $3: $(tail -n 12 out)"
+}

@@ -14,7 +14,9 @@ add_step one_line 'cat /dev/zero' cat
 add_step errors 'yes oops >&2' cat
 add_step hoards 'awk "BEGIN { s = 1; while (1) s = s s }" 2> why' cat
 run_class 0 receipts --patience 1s --memory 100M
-cmp receipts out
+budget | cmp receipts -
+expect_credit lines 1 99
+expect_credit one_line 0 100
 [ ! -s err ] || fail "the class saw: $(head -n 3 err)"
 expect_text class/learners/hoards/why memory
 peak_kb=$(awk '{ print $2 }' class/teacher/peak)

@@ -26,7 +26,11 @@ add_step kills_its_group 'kill -KILL 0' cat
 add_step leaves_one "$escape; cat" cat
 add_step last 'cat > seen; cat seen' cat
 run_class 0 receipts --patience 2s
-cmp receipts out
+budget | cmp receipts -
+expect_credit never_reads 0 50,000
+expect_credit spins 10 49,990
+expect_credit leaves_one 50,000 0
+expect_credit last 50,000 0
 cmp receipts class/learners/last/seen
 for learner in never_reads leaves_one; do
   is_gone "class/learners/$learner/escaped" || fail "a process of $learner outlived the run"

@@ -17,7 +17,14 @@ add_step absent '' "$add_one"
 add_step last "cat > seen; $add_one seen" "$add_one"
 rm -r class/learners/absent
 run_class 0 receipts
-seq 8 20007 | cmp - out
+[ "$(budget)" = "$(seq 8 20007)" ] || fail "the budget is wrong"
+expect_credit right 20,000 0
+expect_credit wrong 6,999 13,001
+expect_credit crashes 5 19,995
+expect_credit quits 3 19,997
+expect_credit adds 20,000 0
+expect_credit absent 0 20,000
+expect_credit last 20,000 0
 cmp receipts class/learners/right/seen
 seq 7 20006 | cmp - class/learners/last/seen
 [ ! -s err ] || fail "the class saw: $(cat err)"
@@ -26,7 +33,8 @@ seq 7 20006 | cmp - class/learners/last/seen
 new_class
 add_step first 'head -n 2' 'head -n 2'
 run_class 0 receipts
-seq 1 2 | cmp - out
+[ "$(budget)" = "$(seq 1 2)" ] || fail "the budget is wrong"
+expect_credit first 2 0
 
 new_class
 add_step ana cat 'head -n 2; exit 3'

@@ -28,8 +28,9 @@ type Role = teacher | learner
 // Names one of the running programs.
 data Key { step: Size, role: Role }
 
-// What came of one step. `errors` is the end of the learner's standard error.
-pub data Turn { relay: Relay, errors: List<u8> }
+// What came of one step. `errors` is the end of the learner's standard error, and `unfinished` is
+// a line that their program began but never ended.
+pub data Turn { relay: Relay, errors: List<u8>, unfinished: List<u8> }
 
 // Without the teacher's version nothing is known to be right, so nobody can be judged.
 pub data UnderstudyFailed { step: Size, ending: Ending, errors: List<u8> }
@@ -61,6 +62,11 @@ pub fn run(steps: [Step], receipts: [Record], limits: Limits) -> List<Turn> {
   }
 
   chain.into_turns()
+}
+
+// What both programs of a step were given to read.
+pub fn input_of_step(step: Size, receipts: [Record], turns: [Turn]) -> [Record] {
+  if step == 0 { receipts } else { turns[step - 1].relay.output() }
 }
 
 fn Chain.start(edit self, key: Key, program: class.Program) {
@@ -185,7 +191,8 @@ fn Chain.end(edit self, key: Key, ending: Ending) {
 fn Chain.into_turns(take self) -> List<Turn> {
   var turns = List<Turn>()
   for step, relay in take @relays {
-    turns.push(Turn { relay, errors: @processes[Key { step, role: :learner }].errors })
+    learner = @processes[Key { step, role: :learner }]
+    turns.push(Turn { relay, errors: learner.errors, unfinished: learner.output.unfinished })
   }
 
   turns

@@ -9,6 +9,7 @@ import ./chain
 import ./class { Step }
 import ./display { Credit }
 import ./lines { Record }
+import ./notes
 
 // Runs a class's programs as one pipeline, with the teacher's versions as understudies.
 data Options {
@@ -66,15 +67,39 @@ fn show(steps: [Step], turns: [chain.Turn]) {
   io.write_stdout(display.render(last.relay.output(), credits))
 }
 
+// Tries every learner's note, even if one can't be saved, and returns whether they all were.
+fn save_notes(folder: Path, steps: [Step], receipts: [Record], turns: [chain.Turn]) -> Bool {
+  var are_all_saved = true
+  for at, step in steps {
+    notes.save(folder, step, chain.input_of_step(at, receipts, turns), turns[at]) catch e {
+      _ = report(:output_lost, "{step.learner}'s note wasn't saved: {e}")
+      are_all_saved = false
+    }
+  }
+
+  are_all_saved
+}
+
 fn main() -> u8 {
   options = cli.read<Options>("understudy") catch e { return cli.report(e) }
   steps = class.load(options.class.path()) catch e { return report(:bad_setup, "{e}") }
   receipts = read_receipts(options.receipts) catch e { return report(:bad_setup, "{e}") }
-  limits = options.limits()
-  turns = chain.run(steps, receipts, limits) catch e { return report_understudy(steps, e) }
+  notes_folder: Path = "{options.class.path()}/notes"
+  _lock = notes.claim_folder(notes_folder) catch e {
+    return report(
+      :bad_setup,
+      if e.reason is :busy { "this class is already running" } else { "{e}" },
+    )
+  }
+
+  turns = chain.run(steps, receipts, options.limits()) catch e {
+    return report_understudy(steps, e)
+  }
+
+  are_notes_saved = save_notes(notes_folder, steps, receipts, turns)
   show(steps, turns) catch e {
     return report(:output_lost, "the display is incomplete: {e}")
   }
 
-  0
+  if are_notes_saved { 0 } else { Failure.output_lost.exit_code }
 }

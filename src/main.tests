@@ -1,6 +1,6 @@
 // These tests run the real main on a simulated machine, where each program follows a script.
 import exec { Script, ScriptStep }
-import server/scenarios { CommandResult, run_command }
+import server/scenarios { CommandResult, read_file, run_command, start_command, wait, write_file }
 
 with scenarios
 
@@ -99,5 +99,66 @@ test "a limit has to make sense" {
   with_class(() => {
     result = run_command("night receipts {each("--patience 0s", "--memory 0", "--memory lots")}")
     expect result.exit_code == 2 and result.stderr.contains("must be")
+  })
+}
+
+test "each learner's note is about their own program, and is replaced by the next run" {
+  with_class(() => {
+    answer_as_teacher()
+    answer("ana", tidied)
+    failing = Script { steps: [:stdout("food 12\n"), :stderr("KeyError: 'bus'\n")], code: 1 }
+    Exec.register_once("/bin/sh", failing, ["bia"])
+    answer("bia", budget)
+
+    expect run_command("night receipts").exit_code == 0
+    expect read_file("night/notes/Ana/note.txt")
+      == "Ana, your program for \"Tidy\" wrote 3 records with no mistake. There's nothing to fix.\n"
+    expect read_file("night/notes/Bia/input.txt") == tidied
+    expect read_file("night/notes/Bia/expected.txt") == budget
+    expect read_file("night/notes/Bia/note.txt") == """
+      Bia, your program for "Add up" is credited with 1 of 2 records.
+
+      It stopped with exit code 1 without writing record 2.
+        expected: "bus 3"
+
+      Its last error messages were:
+        KeyError: 'bus'
+
+      Its input is in input.txt, and the right output is in expected.txt. To try it again, copy them
+      to your folder and run:
+
+        (bia) < input.txt
+
+      """
+
+    expect run_command("night receipts").exit_code == 0
+    expect read_file("night/notes/Bia/note.txt") is some(note) and note.contains("nothing to fix")
+    expect read_file("night/notes/Bia/input.txt") is none
+  })
+}
+
+test "a note that can't be saved costs nobody else theirs, nor the class its budget" {
+  with_class(() => {
+    answer_as_teacher()
+    answer("ana", tidied)
+    answer("bia", budget)
+    write_file("night/notes/Ana/note.txt/in the way", "")
+    result = run_command("night receipts")
+    expect result.exit_code == 3 and result.stdout == display_for(3)
+    expect result.stderr.contains("Ana's note wasn't saved")
+    expect read_file("night/notes/Bia/note.txt") is not none
+  })
+}
+
+test "a class can't be run twice at once" {
+  with_class(() => {
+    answer_as_teacher()
+    play("ana", [:sleep(2s), :stdout(tidied)])
+    answer("bia", budget)
+    first = start_command("night receipts")
+    wait(1s)
+    expect run_command("night receipts")
+      == CommandResult { exit_code: 2, stderr: "understudy: this class is already running\n" }
+    expect first.wait_for_exit(1m) == 0
   })
 }

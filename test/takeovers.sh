@@ -29,6 +29,16 @@ cmp receipts class/learners/right/seen
 seq 7 20006 | cmp - class/learners/last/seen
 [ ! -s err ] || fail "the class saw: $(cat err)"
 
+expect_text class/notes/right/note.txt 'nothing to fix'
+expect_text class/notes/wrong/note.txt 'Record 7000 was wrong'
+expect_text class/notes/crashes/note.txt 'killed by signal 11 without writing record 6'
+expect_text class/notes/quits/note.txt 'ended without writing record 4'
+expect_text class/notes/adds/note.txt 'Record 20001 was one too many'
+expect_text class/notes/absent/note.txt "couldn't be started in its folder"
+seq 2 20001 | cmp - class/notes/wrong/input.txt
+seq 3 20002 | cmp - class/notes/wrong/expected.txt
+[ -z "$(find class/notes -perm /077)" ] || fail "other users can read the notes"
+
 # Neither program has to read all of its input.
 new_class
 add_step first 'head -n 2' 'head -n 2'

@@ -1,0 +1,89 @@
+// The words of a learner's note.
+import printf
+import unicode
+import ./chain { Turn }
+import ./class { Step }
+import ./relay { Mistake }
+
+// How much of a long record is shown, before and after the place that matters.
+const context_bytes = 80
+
+pub fn note(step: Step, turn: Turn) -> Text {
+  relay = turn.relay
+  records = relay.expected.size.with_noun("record", "records")
+  opening = "{step.learner}, your program for \"{step.title}\""
+  :mistaken(mistake) =
+    relay.verdict else return "{opening} wrote {records} with no mistake. There's nothing to fix.\n"
+
+  """
+    {opening} is credited with {relay.credited.with_commas()} of {records}.
+
+    {explain(mistake, turn)}
+    Its input is in input.txt, and the right output is in expected.txt. To try it again, copy them
+    to your folder and run:
+
+      ({step.program.command}) < input.txt
+
+    """
+}
+
+fn explain(mistake: Mistake, turn: Turn) -> Text {
+  number = turn.relay.credited + 1
+  expected = turn.relay.next_expected()
+  var text = match mistake {
+    :wrong(yours) => {
+      right = expected else panic("a record is only wrong beside a right one")
+      "Record {number} was wrong.\n{contrast(right, yours)}"
+    }
+    :extra(yours) => "Record {number} was one too many.\n  yours:    {quote(yours)}\n"
+    :stopped(ending) => if expected is some(right) {
+      "It {ending.describe()} without writing record {number}.\n  expected: {quote(right)}\n"
+    } else {
+      "It {ending.describe()}, with no records left to write.\n"
+    }
+  }
+
+  if mistake is :stopped(ending) {
+    if not turn.unfinished.is_empty() { text.add("  begun:    {quote(turn.unfinished)}\n") }
+    if ending is :hung {
+      text.add("Look for a loop that never ends, as at the end of the input.\n")
+    }
+  }
+
+  if not turn.errors.is_empty() {
+    text.add("\nIts last error messages were:\n")
+    for line in turn.errors.utf8_lossy().lines() { text.add("  {visible(line.bytes)}\n") }
+  }
+
+  text
+}
+
+// Shows one record above the other, and points to where they first differ.
+fn contrast(expected: [u8], yours: [u8]) -> Text {
+  var same = 0
+  while same < min(expected.size, yours.size) and expected[same] == yours[same] { same += 1 }
+  from = expected[..max(same - context_bytes, 0)].trim_partial_char().size
+  column = unicode.display_width(lead_in(from) + visible(expected[from..same].trim_partial_char()))
+  """
+      expected: {quote(expected, from)}
+      yours:    {quote(yours, from)}
+                {" ".repeat(column)}^
+
+    """
+}
+
+// The quotes show any spaces at a record's ends.
+fn quote(record: [u8], from: Size = 0) -> Text {
+  rest = record[from..]
+  if rest.size <= 2 * context_bytes { return "{lead_in(from)}{visible(rest)}\"" }
+  "{lead_in(from)}{visible(rest[..2 * context_bytes].trim_partial_char())}\"…"
+}
+
+fn lead_in(from: Size) -> Text {
+  if from > 0 { "…\"" } else { "\"" }
+}
+
+// A program may print anything, and none of it should control the reader's terminal.
+pub fn visible(bytes: [u8]) -> Text {
+  printf.replace_control_chars(bytes.utf8_lossy().replace("\t", `\t`).replace("\r", `\r`))
+}

@@ -1,0 +1,42 @@
+import ./relay { Ending, Relay }
+
+fn explained(expected: [Str], yours: [Str], ending: Ending, unfinished: Str = "") -> Text {
+  var relay = Relay.new()
+  for record in expected { relay.teacher_wrote(copy record.bytes) }
+  relay.teacher_finished()
+  for record in yours { relay.learner_wrote(copy record.bytes) }
+  relay.learner_ended(ending)
+  :mistaken(mistake) = relay.verdict else panic("there's no mistake")
+  explain(mistake, Turn { relay, errors: [], unfinished: copy unfinished.bytes })
+}
+
+test "a wrong record is shown below the right one" {
+  expect explained(["a", "pão\tcafé"], ["a", "pão\tcafè "], :exited(0)) == """
+    Record 2 was wrong.
+      expected: "pão\\tcafé"
+      yours:    "pão\\tcafè "
+                         ^
+
+    """
+}
+
+test "each other kind of mistake has its own words" {
+  expect explained(["a"], ["a", ""], :exited(0)) == "Record 2 was one too many.\n  yours:    \"\"\n"
+  expect explained(["a"], [], :exited(0))
+    == "It ended without writing record 1.\n  expected: \"a\"\n"
+  expect explained(["a"], ["a"], :killed(11))
+    == "It was killed by signal 11, with no records left to write.\n"
+  expect explained(["ab"], [], :hung, unfinished: "a")
+    .contains("  begun:    \"a\"\nLook for a loop")
+}
+
+test "a long record is cut down to the part that differs" {
+  padding = "é".repeat(5000)
+  text = contrast("{padding}1{padding}".bytes, "{padding}2{padding}".bytes)
+  expect text.size < 500 and text.contains("é1é") and text.contains("é2é")
+}
+
+test "any two records can be shown safely" (same: List<u8>, one: List<u8>, other: List<u8>) {
+  text = contrast(same + one, same + other)
+  expect text.lines().size == 3 and text.bytes.all(byte => byte == '\n' or byte >= ' ')
+}

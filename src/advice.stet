@@ -3,12 +3,16 @@ import printf
 import unicode
 import ./chain { Turn }
 import ./class { Step }
+import ./example { Example }
+import ./lines { Record }
 import ./relay { Mistake }
 
 // How much of a long record is shown, before and after the place that matters.
 const context_bytes = 80
 
-pub fn note(step: Step, turn: Turn) -> Text {
+const listed_records = 12
+
+pub fn note(step: Step, turn: Turn, example: Example? = none) -> Text {
   relay = turn.relay
   records = relay.expected.size.with_noun("record", "records")
   opening = "{step.learner}, your program for \"{step.title}\""
@@ -19,12 +23,43 @@ pub fn note(step: Step, turn: Turn) -> Text {
     {opening} is credited with {relay.credited.with_commas()} of {records}.
 
     {explain(mistake, turn)}
-    Its input is in input.txt, and the right output is in expected.txt. To try it again, copy them
-    to your folder and run:
+    {how_to_repeat(step, example)}
+    """
+}
 
-      ({step.program.command}) < input.txt
+fn how_to_repeat(step: Step, example: Example?) -> Text {
+  some(small) = example else {
+    return """
+      Its input is in input.txt, and the right output is in expected.txt. To try it again, copy them
+      to your folder and run:
+
+        ({step.program.command}) < input.txt
+
+      """
+  }
+
+  """
+    It makes the same mistake on this part of its input, which is in example-input.txt:
+    {listing(small.input)}
+    The right output for that is in example-expected.txt:
+    {listing(small.expected)}
+    To try it, copy those files to your folder and run:
+
+      ({step.program.command}) < example-input.txt
+
+    Once that works, try the whole of input.txt, and compare the output with expected.txt.
 
     """
+}
+
+fn listing(records: [Record]) -> Text {
+  if records.is_empty() { return "  (no records)\n" }
+  var text = records.first_items(listed_records).map(record => "  {quote(record)}\n").join("")
+  if records.size > listed_records {
+    text.add("  and {(records.size - listed_records).with_commas()} more\n")
+  }
+
+  text
 }
 
 fn explain(mistake: Mistake, turn: Turn) -> Text {
@@ -84,6 +119,6 @@ fn lead_in(from: Size) -> Text {
 }
 
 // A program may print anything, and none of it should control the reader's terminal.
-pub fn visible(bytes: [u8]) -> Text {
+fn visible(bytes: [u8]) -> Text {
   printf.replace_control_chars(bytes.utf8_lossy().replace("\t", `\t`).replace("\r", `\r`))
 }

@@ -5,9 +5,12 @@ import cli
 import io
 import settings
 import system
+import tasks
+import unix
 import ./chain
 import ./class { Step }
 import ./display { Credit }
+import ./example
 import ./lines { Record }
 import ./notes
 
@@ -80,6 +83,33 @@ fn save_notes(folder: Path, steps: [Step], receipts: [Record], turns: [chain.Tur
   are_all_saved
 }
 
+// Searches for several learners' examples at once, and returns whether those found were all saved.
+fn add_examples(
+  folder: Path,
+  steps: [Step],
+  receipts: [Record],
+  turns: [chain.Turn],
+  limits: chain.Limits,
+) -> Bool {
+  are_saved = tasks.map_index(steps.size, max_tasks: Process.cpu_count(), at => {
+    input = chain.input_of_step(at, receipts, turns)
+    small = example.find(steps[at], input, turns[at], limits) else return true
+    notes.add_example(folder, steps[at], turns[at], small) catch e {
+      _ = report(:output_lost, "{steps[at].learner}'s example wasn't saved: {e}")
+      return false
+    }
+
+    true
+  })
+
+  not are_saved.has(false)
+}
+
+// Keeps a teacher who's watching informed.
+fn tell(news: Str) {
+  if Terminal.is_terminal(:error) { io.print_error(news) }
+}
+
 fn main() -> u8 {
   options = cli.read<Options>("understudy") catch e { return cli.report(e) }
   steps = class.load(options.class.path()) catch e { return report(:bad_setup, "{e}") }
@@ -96,10 +126,14 @@ fn main() -> u8 {
     return report_understudy(steps, e)
   }
 
+  // The search for examples takes a while, so the class doesn't wait for it, and the notes are
+  // already of use if it's interrupted.
   are_notes_saved = save_notes(notes_folder, steps, receipts, turns)
   show(steps, turns) catch e {
     return report(:output_lost, "the display is incomplete: {e}")
   }
 
-  if are_notes_saved { 0 } else { Failure.output_lost.exit_code }
+  tell("\nPreparing the learners' notes in {notes_folder.display()} ...")
+  are_examples_saved = add_examples(notes_folder, steps, receipts, turns, options.limits())
+  if are_notes_saved and are_examples_saved { 0 } else { Failure.output_lost.exit_code }
 }

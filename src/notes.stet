@@ -1,9 +1,10 @@
 // The class's notes/ folder, which has a private folder for each learner.
 import io
+import ./advice
 import ./chain { Turn }
 import ./class { Step }
+import ./example { Example }
 import ./lines { Record }
-import ./advice
 
 // Makes the folder, and keeps other runs of this class out for as long as the result is held. They
 // would share the learners' folders as well as their notes.
@@ -25,4 +26,12 @@ pub fn save(notes: Path, step: Step, input: [Record], turn: Turn) {
   }
 
   io.save_private("{folder}/note.txt", advice.note(step, turn))
+}
+
+// Adds a small example to the note that `save` has left.
+pub fn add_example(notes: Path, step: Step, turn: Turn, small: Example) {
+  folder: Path = "{notes}/{step.learner}"
+  io.save_private("{folder}/example-input.txt", lines.join(small.input))
+  io.save_private("{folder}/example-expected.txt", lines.join(small.expected))
+  io.save_private("{folder}/note.txt", advice.note(step, turn, small))
 }

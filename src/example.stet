@@ -1,0 +1,71 @@
+// Looks for a few records on which a learner's program makes the mistake that it made in class.
+// These runs come after the class's, and change nobody's credit.
+import ./chain { Limits, Turn }
+import ./class { Step }
+import ./lines { Record }
+
+// After this long, the search settles for the smallest example that it has.
+const search_time = 20s
+
+pub data Example { input: List<Record>, expected: List<Record> }
+
+// Returns none if there's no mistake, or if it wasn't seen on anything less than the whole input.
+pub fn find(step: Step, input: [Record], in_class: Turn, limits: Limits) -> Example? {
+  if in_class.relay.verdict is :flawless | :mistaken(:stopped(:not_started(_))) { return none }
+  deadline = Clock.monotonic() + search_time
+  var smallest: Example? = none
+  shrink(input, in_class.relay.credited, candidate => {
+    if Clock.monotonic() >= deadline { return :give_up }
+
+    // If the teacher's version refuses these records, they aren't a correct input.
+    turn =
+      (chain.run([step], candidate, limits) catch chain.UnderstudyFailed(_) { return :reject })[0]
+    if not is_same_mistake(turn, in_class) { return :reject }
+    smallest = Example { input: copy candidate, expected: turn.relay.expected }
+    :accept
+  })
+
+  smallest
+}
+
+// Any failure won't do. Leaving out records, such as a heading, can break a program in ways that
+// the real input never would.
+fn is_same_mistake(one: Turn, other: Turn) -> Bool {
+  one.relay.verdict == other.relay.verdict and match one.relay.verdict {
+    :mistaken(:wrong(_)) | :mistaken(:stopped(:exited(0))) =>
+      one.relay.next_expected() == other.relay.next_expected()
+    :mistaken(:stopped(:exited(_))) => last_message(one.errors) == last_message(other.errors)
+    else => true
+  }
+}
+
+// The digits are left out, since a message may give the record's number.
+fn last_message(errors: [u8]) -> List<u8> {
+  (first, last) = errors.trim_end().cut_last('\n')
+  (last else first).filter(byte => not byte.is_digit())
+}
+
+type Answer = accept | reject | give_up
+
+// Offers `attempt` ever smaller selections of the items, in their order and never empty. The item
+// at `suspect` is tried alone first, since many steps write one record for each that they read.
+fn shrink<T: Copy>(items: [T], suspect: Size, attempt: fn([T]) -> Answer) {
+  if items.size <= 1 { return }
+  if suspect < items.size and attempt(items[suspect..=suspect]) is :accept | :give_up { return }
+
+  var kept = copy items, gap = items.size
+  while gap > 1 {
+    gap = gap.ceil_div(2)
+    var at = 0
+    while at < kept.size {
+      end = min(at + gap, kept.size)
+      if end - at == kept.size { break }
+      candidate = kept[..at] + kept[end..]
+      match attempt(candidate) {
+        :accept => kept = candidate
+        :reject => at = end
+        :give_up => return
+      }
+    }
+  }
+}

@@ -80,9 +80,7 @@ fn explain(mistake: Mistake, turn: Turn) -> Text {
 
   if mistake is :stopped(ending) {
     if not turn.unfinished.is_empty() { text.add("  begun:    {quote(turn.unfinished)}\n") }
-    if ending is :hung {
-      text.add("Look for a loop that never ends, as at the end of the input.\n")
-    }
+    if ending is :hung { text.add("Look for a loop that never ends.\n") }
   }
 
   if not turn.errors.is_empty() {

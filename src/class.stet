@@ -30,13 +30,14 @@ fn has_distinct_learners(entries: [Entry]) -> Bool {
 }
 
 // Each learner works in a folder of their own, so that a file which their program writes can't
-// disturb the understudy beside it. That folder may be a link, as to their home.
+// disturb the understudy beside it.
 pub fn load(folder: Path) -> List<Step> {
   settings.json_file<Roster>("{folder}/class.json").steps.map(entry => {
     learners_folder: Path = "{folder}/learners/{entry.learner}"
     Step {
       title: entry.title,
       learner: entry.learner,
+      // The teacher chose the name, and means to run the code that's there.
       program: Program { command: entry.command, folder: learners_folder.any_links() },
       understudy: Program { command: entry.understudy, folder: "{folder}/teacher" },
     }

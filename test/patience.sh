@@ -1,0 +1,25 @@
+#!/bin/sh
+# Programs that are held up or slow, but haven't hung.
+set -eu
+. "$(dirname "$0")/common.sh"
+
+# The runner is suspended for longer than its patience, while a learner waits for the rest of the
+# input.
+seq 1 100000 > receipts
+new_class
+add_step ana 'sleep 0.5; touch ready; until [ -e go ]; do sleep 0.05; done; sleep 0.3; tac | tac' cat
+"$PROGRAM" class receipts --patience 3s > out &
+runner=$!
+for _ in $(seq 200); do [ -e class/learners/ana/ready ] || sleep 0.05; done
+kill -STOP "$runner"
+touch class/learners/ana/go
+sleep 4
+kill -CONT "$runner"
+wait "$runner"
+expect_credit ana 100,000 0
+
+# This one writes nothing for longer than the runner's patience, but keeps on reading.
+new_class
+add_step bia 'for _ in 1 2 3 4 5 6 7 8 9 10; do head -c 60000; sleep 0.4; done > seen; wc -l < seen' 'wc -l'
+run_class 0 receipts --patience 3s
+expect_credit bia 1 0

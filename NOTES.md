@@ -17,3 +17,15 @@ SPEC.md is a short brief. These are the guesses that the owner may want to chang
 5. My program isn't called hung for time that it spent waiting for somebody else.
 6. My mistake is shown to me, with an example that really fails, and never to the class.
 7. When the run is over, none of the class's programs is still running.
+
+## Other rules
+- A takeover is final. The learner's program is killed, and earns nothing for later records, even if they would have been right.
+- A line may end in LF or CR LF, and an empty line is a record. A last line with no ending counts only if its program then ends cleanly.
+- A program ends cleanly if it exits with 0 and leaves no process running. A learner's program that writes every record and then doesn't, or writes one too many, keeps its credit, and only its note tells of the mistake.
+- A record that's still in a program's own buffer when it's killed was never produced. Python is told not to buffer.
+- An unfinished line that's 64 KiB longer than the right one is judged as it stands.
+- A learner whose folder or program is missing gets a takeover like anybody else. So does one whose folder is a link that leads out of the class's folder.
+- Each learner has one step, so two names can't be the same, even in different capitals.
+- After the display, a step with a mistake is run again, in both versions, on parts of its input. A part is the example only if the teacher's version accepts it and the learner's makes the same mistake as in class. No new try starts after 20 seconds for that learner, and if none worked the example is the whole input.
+- A note has the last 4 KiB of the program's standard error. An understudy's is shown only if it fails.
+- A class can't be run twice at once.

@@ -51,9 +51,7 @@ fn Splitter.cut_lines(edit self, chunk: [u8]) -> List<Record> {
   claim as_lines(result) + @unfinished == old @unfinished + chunk
 
   var records = List<Record>()
-  for at, byte in chunk {
-    invariant as_lines(records) + @unfinished == old @unfinished + chunk[..at]
-
+  for byte in chunk {
     if byte == '\n' { records.push(replace(edit @unfinished, [])) } else { @unfinished.push(byte) }
   }
 

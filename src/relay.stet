@@ -67,7 +67,7 @@ pub type Relay {
       and (ending is not :exited(0) or @credited < @expected.size)
   }
   // Records are only ever added to the output, at its end.
-  claim every method { @handed_on() >= (old self).handed_on() }
+  claim every method { @output().size >= (old self).output().size }
   claim every method {
     @expected.size >= (old @expected).size and @expected[..(old @expected).size] == old @expected
   }
@@ -129,13 +129,19 @@ pub fn Relay.learner_wrote(edit self, take record: Record) {
 // Only the first ending counts, since a program that has hung is then killed.
 pub fn Relay.learner_ended(edit self, take ending: Ending) {
   claim @expected == old @expected and @written == old @written
+  claim if (old self).is_listening() { @ending == old ending } else { @ending == old @ending }
   claim if @has_all_expected { @verdict is not :undecided }
 
   if @is_listening() { @ending = ending }
   @judge()
 }
 
-pub fn Relay.is_listening(self) -> Bool { @verdict is :undecided and @ending is none }
+pub fn Relay.is_listening(self) -> Bool {
+  // A program that's still running, and hasn't been judged, is always heard.
+  claim result == not (@ending is not none or @verdict is :flawless | :mistaken(_))
+
+  @verdict is :undecided and @ending is none
+}
 
 // Whether the learner's program has written a record that can't be judged yet.
 pub fn Relay.is_learner_ahead(self) -> Bool { not @unjudged.is_empty() }

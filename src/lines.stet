@@ -33,11 +33,25 @@ pub fn first_batch(records: [Record], target_bytes: Size) -> [Record] {
 
 // Collects a stream's chunks, which may end anywhere, into whole lines.
 pub type Splitter { pub readonly unfinished: List<u8> = [] }
+  // A line that has ended is never held back.
+  claim not @unfinished.has('\n')
 
 pub fn Splitter.new() -> Splitter { Splitter {} }
 
+spec fn without_cr(line: [u8]) -> [u8] {
+  if line.last() == '\r' { line[..line.size - 1] } else { line }
+}
+
 // Returns the records that `chunk` completes. A line may end in CR LF, as Python's csv module's do.
 pub fn Splitter.add(edit self, chunk: [u8]) -> List<Record> {
+  claim every record in result { not record.has('\n') }
+
+  // The records are the stream's lines, and all that's left out is a CR at the end of one.
+  claim any ended: List<Record> {
+    as_lines(ended) + @unfinished == old @unfinished + chunk
+      and result == ended.map(line => without_cr(line))
+  }
+
   var records = @cut_lines(chunk)
   for edit record in records {
     if record.last() == '\r' { record.pop() }
@@ -50,6 +64,9 @@ fn Splitter.cut_lines(edit self, chunk: [u8]) -> List<Record> {
   // No byte is lost, repeated or moved.
   claim as_lines(result) + @unfinished == old @unfinished + chunk
 
+  // The stream is cut at every line feed.
+  claim every record in result { not record.has('\n') }
+
   var records = List<Record>()
   for byte in chunk {
     if byte == '\n' { records.push(replace(edit @unfinished, [])) } else { @unfinished.push(byte) }
@@ -60,6 +77,9 @@ fn Splitter.cut_lines(edit self, chunk: [u8]) -> List<Record> {
 
 // Returns the line that has been begun, if any, as though it had just been ended.
 pub fn Splitter.end_line(edit self) -> Record? {
+  claim @unfinished.is_empty() and (result is none) == (old @unfinished).is_empty()
+  claim if result is some(record) { record == without_cr(old @unfinished) }
+
   if @unfinished.is_empty() { return none }
   var records = @add("\n")
   records.pop()

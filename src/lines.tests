@@ -23,6 +23,12 @@ test "a line isn't a record until it has ended" {
   expect splitter.end_line() is none
 }
 
+test "only the CR just before a line's end is dropped" {
+  var splitter = Splitter.new()
+  expect splitter.add("\ra\rb\r\r\n\r\nc\r") == records_of(["\ra\rb\r", ""])
+  expect splitter.end_line() == copy "c".bytes
+}
+
 test "a batch stops once it's large enough, but never cuts a record" {
   records = records_of(["ab", "", "cdef", "g"])
   expect join(first_batch(records, 1)) == "ab\n".bytes

@@ -71,8 +71,30 @@ pub type Relay {
   claim every method {
     @expected.size >= (old @expected).size and @expected[..(old @expected).size] == old @expected
   }
+  // A verdict is final, and so is the credit that goes with it.
+  claim every method {
+    if old @verdict is not :undecided { @verdict == old @verdict and @credited == old @credited }
+  }
+  claim every method {
+    if (old self).is_up_to_date() { @is_up_to_date() }
+  }
 
-pub fn Relay.new() -> Relay { Relay {} }
+// Whether all that can be judged has been. While there's no verdict, each record that both programs
+// have written is credited, and the step is waiting for a program that hasn't ended.
+spec fn Relay.is_up_to_date(self) -> Bool {
+  if @verdict is not :undecided { return true }
+  if @credited != min(@expected.size, @written.size) { return false }
+  needs_teacher = @written.size > @expected.size
+    or (@written.size == @expected.size and @ending is some(:exited(0)))
+  if needs_teacher { not @has_all_expected } else { @ending is none }
+}
+
+pub fn Relay.new() -> Relay {
+  claim result.expected.is_empty() and not result.has_all_expected
+  claim result.written.is_empty() and result.is_listening() and result.is_up_to_date()
+
+  Relay {}
+}
 
 fn Relay.handed_on(self) -> Size {
   if @verdict is :mistaken(_) { @expected.size } else { @credited }
@@ -98,8 +120,8 @@ pub fn Relay.is_output_complete(self) -> Bool {
 
 pub fn Relay.teacher_wrote(edit self, take record: Record) {
   require not @has_all_expected
-  claim @expected == old @expected + [old record]
-  claim @written == old @written
+  claim @expected == old @expected + [old record] and not @has_all_expected
+  claim @written == old @written and @ending == old @ending
 
   @expected.push(record)
   @judge()
@@ -107,7 +129,7 @@ pub fn Relay.teacher_wrote(edit self, take record: Record) {
 
 pub fn Relay.teacher_finished(edit self) {
   claim @has_all_expected and @expected == old @expected
-  claim @written == old @written
+  claim @written == old @written and @ending == old @ending
   claim if @ending is not none { @verdict is not :undecided }
 
   @has_all_expected = true
@@ -116,7 +138,8 @@ pub fn Relay.teacher_finished(edit self) {
 
 // Whatever the program writes after its first mistake is ignored.
 pub fn Relay.learner_wrote(edit self, take record: Record) {
-  claim @expected == old @expected
+  claim @expected == old @expected and @has_all_expected == old @has_all_expected
+  claim @ending == old @ending
   claim @written
     == if (old self).is_listening() { old @written + [old record] } else { old @written }
 
@@ -128,7 +151,8 @@ pub fn Relay.learner_wrote(edit self, take record: Record) {
 
 // Only the first ending counts, since a program that has hung is then killed.
 pub fn Relay.learner_ended(edit self, take ending: Ending) {
-  claim @expected == old @expected and @written == old @written
+  claim @expected == old @expected and @has_all_expected == old @has_all_expected
+  claim @written == old @written
   claim if (old self).is_listening() { @ending == old ending } else { @ending == old @ending }
   claim if @has_all_expected { @verdict is not :undecided }
 
@@ -144,7 +168,14 @@ pub fn Relay.is_listening(self) -> Bool {
 }
 
 // Whether the learner's program has written a record that can't be judged yet.
-pub fn Relay.is_learner_ahead(self) -> Bool { not @unjudged.is_empty() }
+pub fn Relay.is_learner_ahead(self) -> Bool {
+  // A program that's ahead is paused, so once the teacher's has finished it would be called hung.
+  claim if @is_up_to_date() and @is_listening() {
+    result == (@written.size > @expected.size) and not (result and @has_all_expected)
+  }
+
+  not @unjudged.is_empty()
+}
 
 // The teacher's record at the first position that the learner isn't credited with.
 pub fn Relay.next_expected(self) -> read Record? { @expected.get(@credited) }

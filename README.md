@@ -3,7 +3,7 @@
 Joins beginners' small programs into one pipeline, on Linux. The teacher's version of each step runs beside the learner's on the same input, and takes over at the first record where the learner's is wrong, crashes or hangs. The class sees a finished budget, and each learner gets a private example to fix.
 
 ## Try it
-The sample class needs `python3`. Bruno's program loses a centavo, and Célia's loops forever.
+The runner needs `setsid`, from util-linux or BusyBox, and the sample class needs `python3`. Bruno's program loses a centavo, and Célia's loops forever.
 
     stet release -o out/understudy
     out/understudy example example/receipts.txt

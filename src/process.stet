@@ -7,6 +7,11 @@ import ./relay { Ending }
 // Enough for a traceback, however much the program prints before it.
 const kept_error_bytes = 4096
 
+// Runs the command in $1 in a session of its own, where there's no /dev/tty by which to reach the
+// class's screen or keyboard. A Start can ask for a session or for a tree, but not for both. The
+// `exit` keeps this shell from becoming setsid, which as a group's leader would fork and not wait.
+const without_terminal = `setsid /bin/sh -c -- "$1"; exit`
+
 pub data Process {
   // How many records of its input it has been sent.
   sent: Size = 0,
@@ -43,13 +48,16 @@ pub fn start(program: Program, memory: Int?) -> exec.StartResult {
     settings: [exec.EnvVar { name: "PYTHONUNBUFFERED", value: "1" }],
   }
 
-  exec.start(exec.any_program("/bin/sh", ["-c", "--", program.command]), options)
+  command = exec.any_program("/bin/sh", ["-c", "--", without_terminal, "sh", program.command])
+  exec.start(command, options)
 }
 
 pub fn ending_of(result: exec.RunResult) -> Ending {
   match result.status {
     // What it left behind was killed, and may have had more to write.
     :exited(0) if not result.complete => :left_running
+    // This is how the shell that waits for the program reports one of the usual signals.
+    :exited(code) if code is 129..=159 => :killed(code - 128)
     :exited(code) => :exited(code)
     :killed(signal) => :killed(signal)
     :failed(reason) => :not_started("{reason}")
@@ -58,4 +66,13 @@ pub fn ending_of(result: exec.RunResult) -> Ending {
     :canceled | :needs_terminal => :hung
     :timed_out | :too_large => panic("no program is given a limit on its total time or output")
   }
+}
+
+test ending_of {
+  exec.RunResult { status: :exited(0), complete: true }  => :exited(0)
+  exec.RunResult { status: :exited(0), complete: false } => :left_running
+  exec.RunResult { status: :exited(128) }                => :exited(128)
+  exec.RunResult { status: :exited(139) }                => :killed(11)
+  exec.RunResult { status: :exited(255) }                => :exited(255)
+  exec.RunResult { status: :killed(9) }                  => :killed(9)
 }

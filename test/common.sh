@@ -32,3 +32,13 @@ budget() { sed '/^$/,$d' out; }
 expect_credit() {
   grep -Eq "^[0-9]+\. .* $1 +$2 +$3( |\$)" out || fail "$1 should have $2 and $3: $(tail -n 12 out)"
 }
+
+eventually() {
+  for _ in $(seq 100); do
+    if "$@"; then return; fi
+    sleep 0.1
+  done
+  fail "still not so after 10 seconds: $*"
+}
+
+is_gone() { ! grep -qs '^State:.[^Z]' "/proc/$(cat "$1")/status"; }

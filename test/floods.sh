@@ -6,8 +6,12 @@ set -eu
 seq 1 100 > receipts
 
 # The floods go on for as long as the first teacher's version sleeps. It then notes the peak memory
-# of the runner, which is the parent of the process that tracks it.
-note_peak='grep VmHWM "/proc/$(awk "/^PPid/ { print \$2 }" /proc/$PPID/status)/status" > peak'
+# of the runner, which is the process above it that was given --memory.
+note_peak='pid=$$
+  until grep -q -e --memory "/proc/$pid/cmdline"; do
+    pid=$(awk "/^PPid/ { print \$2 }" "/proc/$pid/status") || exit
+  done
+  grep VmHWM "/proc/$pid/status" > peak'
 new_class
 add_step lines 'yes 1' "sleep 2; $note_peak; cat"
 add_step one_line 'cat /dev/zero' cat

@@ -8,16 +8,6 @@ seq 1 50000 > receipts
 # This leaves a process in a session of its own, which holds the program's output open.
 escape='setsid sh -c "echo \$\$ > escaped; exec sleep 100" & until [ -s escaped ]; do sleep 0.1; done'
 
-eventually() {
-  for _ in $(seq 100); do
-    if "$@"; then return; fi
-    sleep 0.1
-  done
-  fail "still not so after 10 seconds: $*"
-}
-
-is_gone() { ! grep -qs '^State:.[^Z]' "/proc/$(cat "$1")/status"; }
-
 new_class
 add_step never_reads "trap '' TERM; $escape; sleep 100" cat
 add_step spins 'head -n 10; while :; do :; done' cat

@@ -24,6 +24,7 @@ SPEC.md is a short brief. These are the guesses that the owner may want to chang
 - A program ends cleanly if it exits with 0 and leaves no process running. A learner's program that writes every record and then doesn't, or writes one too many, keeps its credit, and only its note tells of the mistake.
 - No program has a terminal, even when the runner does, so opening /dev/tty fails at once.
 - An exit code from 129 to 159 is reported as the signal that a shell means by it.
+- A program takes input whenever it reads a byte from its pipe. Working through what it has already read into a buffer of its own doesn't count.
 - A record that's still in a program's own buffer when it's killed was never produced. Python is told not to buffer.
 - An unfinished line that's 64 KiB longer than the right one is judged as it stands.
 - A learner whose folder or program is missing gets a takeover like anybody else. So does one whose folder is a link that leads out of the class's folder.

@@ -9,10 +9,13 @@ import ./lines { Record }
 import ./process { Process }
 import ./relay { Ending, Relay }
 
-const batch_bytes = 16 << 10
+// How often the programs' clocks and inputs are looked at. Nothing wakes the runner when a program
+// reads, so it looks again soon after any activity, and then ever less often.
+const shortest_tick = 125us
+const longest_tick = 50ms
 
-// How often the programs' clocks are looked at.
-const tick = 50ms
+// A wait is rounded up to this, which would starve a fast reader. So a shorter tick doesn't wait.
+const timer_resolution = 1ms
 
 // A hung understudy ends the run for everybody, so it gets this many times a learner's patience.
 const understudy_patience_factor = 10
@@ -40,13 +43,14 @@ type Chain {
   running: Children<Key>,
   processes: Map<Key, Process> = Map(),
   relays: List<Relay>,
+  tick: Duration = shortest_tick,
 }
 
 // Returns a Turn for each step, once all of the programs are gone.
 pub fn run(steps: [Step], receipts: [Record], limits: Limits) -> List<Turn> {
   var chain = Chain {
     limits,
-    running: Children<Key>.new(batch_bytes),
+    running: Children<Key>.new(max_queued_bytes: 0),
     relays: steps.map(_ => Relay.new()),
   }
 
@@ -70,16 +74,20 @@ pub fn input_of_step(step: Size, receipts: [Record], turns: [Turn]) -> [Record] 
 }
 
 fn Chain.start(edit self, key: Key, program: class.Program) {
-  @processes[key] = Process {}
   memory = if key.role is :learner { @limits.memory } else { none }
-  if not @running.add(key, process.start(program, memory)) { panic("each program is started once") }
+  (fresh, started) = process.start(program, memory)
+  @processes[key] = fresh
+  if not @running.add(key, started) { panic("each program is started once") }
 }
 
 fn Chain.play(edit self, receipts: [Record]) {
   while not @running.is_empty() {
-    for key in @processes.keys() { @feed(key, receipts) }
     @wait()
     while @running.next() is some(event) { @handle(event) }
+    for key in @processes.keys() {
+      if @running.has(key) { @feed(key, receipts) }
+    }
+
     for key in @processes.keys() {
       if @has_hung(key) { @end(key, :hung) }
     }
@@ -108,10 +116,11 @@ fn Chain.restrain_learner(edit self, step: Size) {
 // Waits for the programs, and charges that time to the ones that are holding up their steps.
 fn Chain.wait(edit self) {
   began = Clock.monotonic()
-  tasks.limit_waits(tick, () => @running.wait())
+  tasks.limit_waits(if @tick < timer_resolution { 0s } else { @tick }, () => @running.wait())
+  @tick = min(@tick * 2, longest_tick)
 
   // Any more than a tick means that the runner itself was held up, as by Ctrl-Z.
-  waited = min(Clock.monotonic() - began, tick)
+  waited = min(Clock.monotonic() - began, longest_tick)
   for key in @processes.keys() {
     if @is_holding_up(key) { @processes[key].idle += waited }
   }
@@ -145,27 +154,20 @@ fn Chain.feed(edit self, key: Key, receipts: [Record]) {
   is_complete = @is_input_complete(key.step)
   input = if key.step == 0 { receipts } else { @relays[key.step - 1].output() }
   edit fed = @processes[key]
-  while fed.sent < input.size and not fed.is_input_full {
-    batch = lines.first_batch(input[fed.sent..], batch_bytes)
-    match @running.send(key, lines.join(batch)) {
-      :queued => fed.sent += batch.size
-      :full | :closed => fed.is_input_full = true
-    }
+  if edit fed.input is some(feed) and feed.refill(input, is_complete) {
+    fed.idle = 0s
+    @tick = shortest_tick
   }
-
-  if is_complete and fed.sent == input.size { @running.close(key) }
 }
 
 fn Chain.handle(edit self, event: children.Event<Key>) {
+  @tick = shortest_tick
   match event {
     :output(key, chunk) => for record in take @processes[key].output.add(chunk) {
       @hear(key, record)
     }
     :error(key, chunk) => @processes[key].add_errors(chunk)
-    :writable(key) => {
-      @processes[key].is_input_full = false
-      @processes[key].idle = 0s
-    }
+    :writable(_) => panic("input goes through each program's Feed")
     :exited(key, result) => @end(key, process.ending_of(result))
   }
 }

@@ -1,6 +1,7 @@
 // Starts one of the class's programs, and keeps track of its three streams.
 import exec
 import ./class { Program }
+import ./feed { Feed }
 import ./lines { Record, Splitter }
 import ./relay { Ending }
 
@@ -13,9 +14,8 @@ const kept_error_bytes = 4096
 const without_terminal = `setsid /bin/sh -c -- "$1"; exit`
 
 pub data Process {
-  // How many records of its input it has been sent.
-  sent: Size = 0,
-  is_input_full: Bool = false,
+  // This is none if there was no pipe to be had, and so it never started.
+  input: Feed?,
   output: Splitter = Splitter.new(),
   // The end of what it has written to standard error.
   errors: List<u8> = [],
@@ -29,7 +29,9 @@ pub fn Process.add_errors(edit self, bytes: [u8]) {
 }
 
 // `memory` limits each of the program's processes, in bytes.
-pub fn start(program: Program, memory: Int?) -> exec.StartResult {
+pub fn start(program: Program, memory: Int?) -> (Process, exec.StartResult) {
+  input = Feed.open() catch reason { return (Process { input: none }, :failed(reason)) }
+
   // A crash is routine here, and shouldn't leave a core file.
   var limits: List<exec.ResourceLimit> = [exec.ResourceLimit { resource: :core, soft: 0, hard: 0 }]
   if memory is some(bytes) {
@@ -37,7 +39,7 @@ pub fn start(program: Program, memory: Int?) -> exec.StartResult {
   }
 
   options = exec.Start {
-    input: :pipe,
+    input: :conn(input.programs_end()),
     output: :pipe,
     error: :pipe,  // A learner's traceback is private.
     folder: program.folder,
@@ -49,7 +51,7 @@ pub fn start(program: Program, memory: Int?) -> exec.StartResult {
   }
 
   command = exec.any_program("/bin/sh", ["-c", "--", without_terminal, "sh", program.command])
-  exec.start(command, options)
+  (Process { input }, exec.start(command, options))
 }
 
 pub fn ending_of(result: exec.RunResult) -> Ending {

@@ -23,3 +23,17 @@ new_class
 add_step bia 'for _ in 1 2 3 4 5 6 7 8 9 10; do head -c 60000; sleep 0.4; done > seen; wc -l < seen' 'wc -l'
 run_class 0 receipts --patience 3s
 expect_credit bia 1 0
+
+# So does this one, on an input that fits in a pipe many times over.
+count_slowly='n=0; while read -r x; do sleep 0.5; n=$((n+1)); done; echo $n'
+seq 1 10 > few
+new_class
+add_step caio "$count_slowly" 'wc -l'
+run_class 0 few
+expect_credit caio 1 0
+
+# This one takes only a few bytes at a time from a pipe that's full.
+new_class
+add_step davi 'for _ in 1 2 3 4 5 6 7 8; do read -r x; sleep 0.5; done; wc -l' 'sed 1,8d | wc -l'
+run_class 0 receipts
+expect_credit davi 1 0

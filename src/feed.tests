@@ -1,0 +1,44 @@
+// In these tests, the test itself reads from the program's end of the pipe.
+import exec { FakeExec, FakeStreams, Scripts }
+
+with Exec, Scripts = FakeExec.new(), Net = FakeStreams.new()
+
+table Amount | bytes: Size {
+  nothing    | 0
+  little     | 3
+  much       | 40_000
+  too_much   | 70_000
+}
+
+type Move = arrives(Amount) | reads(Amount)
+type Moves = List<Move> where it.size <= 12
+
+// Returns whether there was anything to read.
+fn Feed.read_as_program(self, edit seen: List<u8>, max_bytes: Int) -> Bool {
+  not @is_closed and Net.read_some(@reader, edit seen, max_bytes) is :ok(count) and count > 0
+}
+
+test "a program reads each record once, at any pace, and each read is noticed" (moves: Moves) {
+  set_time_limit(120s)
+  var feed = Feed.open(), input = List<Record>(), whole = List<u8>(), seen = List<u8>()
+  for at, move in moves {
+    var has_read = false
+    match move {
+      :arrives(amount) => {
+        record = List.filled_by(amount.bytes, place => u8(32 + (at + place) % 89))
+        whole.append(record + ['\n'])
+        input.push(record)
+      }
+      :reads(amount) => has_read = feed.read_as_program(edit seen, amount.bytes)
+    }
+
+    expect feed.refill(input, false) == has_read and not feed.is_closed
+  }
+
+  expect not feed.refill(input, true)
+  while seen.size < whole.size {
+    expect feed.read_as_program(edit seen, 50_000) and feed.refill(input, true)
+  }
+
+  expect seen == whole and feed.is_closed
+}

@@ -40,16 +40,36 @@ pub data UnderstudyFailed { step: Size, ending: Ending, errors: List<u8> }
 
 type Chain {
   limits: Limits,
+  receipts: [Record],
   running: Children<Key>,
   processes: Map<Key, Process> = Map(),
   relays: List<Relay>,
   tick: Duration = shortest_tick,
 }
+  // Everybody is judged on correct input. What a program has read is a start of what the teacher's
+  // version of the step before wrote, and it has seen the end only after all of that.
+  claim every key, each in @processes {
+    key.step < @relays.size
+      and if each.input is some(feed) {
+        if key.step == 0 {
+          feed.follows(@receipts, true)
+        } else {
+          feed.follows(@relays[key.step - 1].expected, @relays[key.step - 1].has_all_expected)
+        }
+      }
+  }
+  // It has been given no more than that step has handed on.
+  claim every key, each in @processes {
+    if 0 < key.step < @relays.size and each.input is some(feed) {
+      feed.follows(@relays[key.step - 1].output(), @relays[key.step - 1].is_output_complete())
+    }
+  }
 
 // Returns a Turn for each step, once all of the programs are gone.
 pub fn run(steps: [Step], receipts: [Record], limits: Limits) -> List<Turn> {
   var chain = Chain {
     limits,
+    receipts,
     running: Children<Key>.new(max_queued_bytes: 0),
     relays: steps.map(_ => Relay.new()),
   }
@@ -60,7 +80,7 @@ pub fn run(steps: [Step], receipts: [Record], limits: Limits) -> List<Turn> {
   }
 
   for at, step in steps { chain.start(Key { step: at, role: :learner }, step.program) }
-  chain.play(receipts) catch e {
+  chain.play() catch e {
     chain.running.stop_all()
     fail e
   }
@@ -74,18 +94,20 @@ pub fn input_of_step(step: Size, receipts: [Record], turns: [Turn]) -> [Record] 
 }
 
 fn Chain.start(edit self, key: Key, program: class.Program) {
+  require key.step < @relays.size
+
   memory = if key.role is :learner { @limits.memory } else { none }
   (fresh, started) = process.start(program, memory)
   @processes[key] = fresh
   if not @running.add(key, started) { panic("each program is started once") }
 }
 
-fn Chain.play(edit self, receipts: [Record]) {
+fn Chain.play(edit self) {
   while not @running.is_empty() {
     @wait()
     while @running.next() is some(event) { @handle(event) }
     for key in @processes.keys() {
-      if @running.has(key) { @feed(key, receipts) }
+      if @running.has(key) { @feed(key) }
     }
 
     for key in @processes.keys() {
@@ -150,9 +172,9 @@ fn Chain.is_input_complete(self, step: Size) -> Bool {
   step == 0 or @relays[step - 1].is_output_complete()
 }
 
-fn Chain.feed(edit self, key: Key, receipts: [Record]) {
+fn Chain.feed(edit self, key: Key) {
   is_complete = @is_input_complete(key.step)
-  input = if key.step == 0 { receipts } else { @relays[key.step - 1].output() }
+  input = if key.step == 0 { @receipts } else { @relays[key.step - 1].output() }
   edit fed = @processes[key]
   if edit fed.input is some(feed) and feed.refill(input, is_complete) {
     fed.idle = 0s

@@ -5,7 +5,7 @@
 // pipe that's empty for a moment.
 import exec
 import net
-import ./lines { Record }
+import ./lines { Record, as_lines }
 
 // The most that's ever in the pipe. One read has to be able to take it all out, since the program
 // could get in between two, and `Net.read_some` reads no more than this.
@@ -21,9 +21,22 @@ pub type Feed {
   at: Size = 0,
   offered: Size = 0,
   is_closed: Bool = false,
+  // The bytes that went into the pipe and didn't come back, which are those that the program read.
+  taken: ProofOnly<List<u8>> = proof_only([]),
+}
+  claim @at + @offered <= @buffer.size and @offered <= window_bytes
+  claim if @is_closed { @at == @buffer.size }
+
+// Whether the program has read just a start of `input`, and has seen its end only after all of it.
+pub spec fn Feed.follows(self, input: [List<u8>], is_complete: Bool) -> Bool {
+  @buffered <= input.size
+    and @taken + @buffer[@at..] == as_lines(input[..@buffered])
+    and (not @is_closed or (is_complete and @buffered == input.size))
 }
 
 pub fn Feed.open() -> Feed {
+  claim if succeeds { result.follows([], false) }
+
   match Exec.pipe() {
     :ok(reader, writer) => Feed { reader, writer }
     :failed(reason) => fail reason
@@ -37,6 +50,22 @@ pub fn Feed.programs_end(self) -> net.ConnId { @reader.id() }
 // closes the pipe if it has read all that there will be. Returns whether it has read anything
 // since.
 pub fn Feed.refill(edit self, input: [Record], is_complete: Bool) -> Bool {
+  proved require @follows(input, is_complete)
+  claim @follows(input, is_complete)
+
+  // The program is only offered what comes next, and sees the end only once it has read it all.
+  claim every Net.write_some(_, bytes) returned _ { as_lines(input).starts_with(@taken + bytes) }
+  claim Net.write_some.calls.size <= 1
+  claim if Net.close called { is_complete and @taken == as_lines(input) }
+
+  // Nor is it left waiting, for a record or for the end.
+  claim if @taken != as_lines(input) {
+    any Net.write_some(_, bytes) returned _ { bytes.size > 0 }
+  }
+
+  claim if is_complete and @taken == as_lines(input) { @is_closed }
+  claim result == (@taken.size > (old @taken).size)
+
   if @is_closed { return false }
   has_read = @withdraw()
   @top_up(input)
@@ -46,6 +75,15 @@ pub fn Feed.refill(edit self, input: [Record], is_complete: Bool) -> Bool {
 
 // Empties the pipe, and returns whether the program had read any of what was there.
 fn Feed.withdraw(edit self) -> Bool {
+  claim @offered == 0 and @taken == old @taken + @buffer[old @at..@at]
+  claim Net.read_some.calls.size == if old @offered == 0 { 0 } else { 1 }
+  claim before Net.read_some(_, _, max_bytes) { max_bytes >= old @offered }
+  claim every Net.read_some(_, _, _) returned outcome {
+    if outcome is :ok(left) { @at == old @at + max(old @offered - left, 0) }
+  }
+
+  claim if old @offered == 0 { @at == old @at }
+
   if @offered == 0 { return false }
   var unread = List<u8>()
   unread.reserve(window_bytes)
@@ -53,12 +91,15 @@ fn Feed.withdraw(edit self) -> Bool {
 
   // More comes back than went in if the program has written to its own input.
   count = max(@offered - unread.size, 0)
+  @taken = proof_only(@taken + @buffer[@at..@at + count])
   @at += count
   @offered = 0
   count > 0
 }
 
 fn Feed.top_up(edit self, input: [Record]) {
+  proved require not @is_closed
+
   if @buffer.size - @at >= window_bytes { return }
   batch = lines.first_batch(input[@buffered..], window_bytes)
   @buffer = @buffer[@at..] + lines.join(batch)
@@ -67,12 +108,20 @@ fn Feed.top_up(edit self, input: [Record]) {
 }
 
 fn Feed.offer(edit self) {
+  proved require @offered == 0 and not @is_closed
+  claim Net.write_some.calls.size == 1
+  claim every Net.write_some(_, _) returned outcome {
+    if outcome is :sent(sent) { @offered == sent }
+  }
+
   bytes = @buffer[@at..].first_items(window_bytes)
   :sent(count) = Net.write_some(@writer, bytes) else panic("the pipe is open")
   @offered = count
 }
 
 fn Feed.close(edit self) {
+  proved require @at == @buffer.size
+
   Net.close(@writer)
   Net.close(@reader)
   @is_closed = true

@@ -3,7 +3,7 @@
 // One line, without its line ending.
 pub type Record = List<u8>
 
-spec fn as_lines(records: [List<u8>]) -> [u8] { records.flat_map(record => record + ['\n']) }
+pub spec fn as_lines(records: [List<u8>]) -> [u8] { records.flat_map(record => record + ['\n']) }
 
 pub fn join(records: [Record]) -> List<u8> {
   claim result == as_lines(records)

@@ -5,6 +5,7 @@
 import children { Children }
 import tasks
 import ./class { Step }
+import ./feed { Feed }
 import ./lines { Record }
 import ./process { Process }
 import ./relay { Ending, Relay }
@@ -24,7 +25,7 @@ const understudy_patience_factor = 10
 const overrun_bytes = 64 << 10
 
 // `memory` is in bytes, and applies to the learners' programs.
-pub data Limits { patience: Duration, memory: Int? = none }
+pub data Limits { patience: Duration, memory: Int? = none } where patience > 0s
 
 type Role = teacher | learner
 
@@ -62,6 +63,13 @@ type Chain {
   claim every key, each in @processes {
     if 0 < key.step < @relays.size and each.input is some(feed) {
       feed.follows(@relays[key.step - 1].output(), @relays[key.step - 1].is_output_complete())
+    }
+  }
+  // Nobody's clock runs while they could be waiting for an earlier step, or for their understudy.
+  claim every key, each in @processes {
+    if key.step < @relays.size and each.idle > 0s {
+      (key.step == 0 or @relays[key.step - 1].is_output_complete())
+        and (key.role is :teacher or @relays[key.step].has_all_expected)
     }
   }
 
@@ -110,10 +118,7 @@ fn Chain.play(edit self) {
       if @running.has(key) { @feed(key) }
     }
 
-    for key in @processes.keys() {
-      if @has_hung(key) { @end(key, :hung) }
-    }
-
+    for key in @processes.keys() { @end_if_hung(key) }
     for step in 0..@relays.size { @restrain_learner(step) }
   }
 }
@@ -159,13 +164,22 @@ fn Chain.is_holding_up(self, key: Key) -> Bool {
   }
 }
 
-fn Chain.has_hung(self, key: Key) -> Bool {
+fn Chain.end_if_hung(edit self, key: Key) {
+  require @processes.has(key)
+
+  // A program is called hung once its patience has run out, and never before.
+  spec was_idle = (old @processes)[key].idle
+  claim if was_idle < @limits.patience { succeeds and identical(@relays, old @relays) }
+  claim if was_idle >= @limits.patience and key.role is :learner {
+    succeeds and not @relays[key.step].is_listening()
+  }
+
   patience = match key.role {
     :teacher => @limits.patience * understudy_patience_factor
     :learner => @limits.patience
   }
 
-  @is_holding_up(key) and @processes[key].idle >= patience
+  if @is_holding_up(key) and @processes[key].idle >= patience { @end(key, :hung) }
 }
 
 fn Chain.is_input_complete(self, step: Size) -> Bool {
@@ -173,6 +187,9 @@ fn Chain.is_input_complete(self, step: Size) -> Bool {
 }
 
 fn Chain.feed(edit self, key: Key) {
+  // A program that takes any input has its clock started again.
+  claim if Feed.refill returned true { @processes[key].idle == 0s }
+
   is_complete = @is_input_complete(key.step)
   input = if key.step == 0 { @receipts } else { @relays[key.step - 1].output() }
   edit fed = @processes[key]
@@ -195,6 +212,8 @@ fn Chain.handle(edit self, event: children.Event<Key>) {
 }
 
 fn Chain.hear(edit self, key: Key, take record: Record) {
+  claim @processes[key].idle == 0s
+
   @processes[key].idle = 0s
   match key.role {
     :teacher => @relays[key.step].teacher_wrote(record)

@@ -56,6 +56,23 @@ test "a learner needn't be quicker than the teacher" {
   expect judged([step_of("Ana", [:sleep(22s), :stdout("a\nb\n")], teacher)]) == [(2, :flawless)]
 }
 
+test "a learner has the whole of the patience, however long the steps before took" {
+  (pause, outcome) = each((2900ms, (1, Verdict.flawless)), (3200ms, (0, hung)))
+  slow: List<ScriptStep> = [:sleep(25s), :stdout("a\n"), :sleep(25s)]
+  steps = [
+    step_of("Ana", slow, slow),
+    step_of("Bia", [:read_to_end, :sleep(pause), :stdout("b\n")], [:stdout("b\n")]),
+  ]
+
+  expect judged(steps) == [(1, :flawless), outcome]
+}
+
+test "error messages and pieces of a line don't put off a takeover" {
+  noise = each(ScriptStep.stderr("working\n"), ScriptStep.stdout("."))
+  busy = List.filled_by(40, at => if at % 2 == 0 { noise } else { :sleep(1s) })
+  expect judged([step_of("Ana", busy, [:stdout("a\n")])]) == [(0, hung)]
+}
+
 test "a program that never ends keeps the credit for its records" {
   expect judged([step_of("Ana", [:stdout("a\n"), hang], [:stdout("a\n")])]) == [(1, hung)]
 }

@@ -32,9 +32,10 @@ type Role = teacher | learner
 // Names one of the running programs.
 data Key { step: Size, role: Role }
 
-// What came of one step. `errors` is the end of the learner's standard error, and `unfinished` is
-// a line that their program began but never ended.
+// What came of one finished step. `errors` is the end of the learner's standard error, and
+// `unfinished` is a line that their program began but never ended.
 pub data Turn { relay: Relay, errors: List<u8>, unfinished: List<u8> }
+  where relay.has_all_expected and relay.verdict is not :undecided
 
 // Without the teacher's version nothing is known to be right, so nobody can be judged.
 pub data UnderstudyFailed { step: Size, ending: Ending, errors: List<u8> }
@@ -214,6 +215,18 @@ fn Chain.handle(edit self, event: children.Event<Key>) {
 fn Chain.hear(edit self, key: Key, take record: Record) {
   claim @processes[key].idle == 0s
 
+  // A learner's record is never taken for the right answer, nor a teacher's credited to a learner.
+  claim every step, relay in @relays {
+    was = (old @relays)[step].expected
+    relay.expected
+      == if key.role is :teacher and key.step == step { was + [old record] } else { was }
+  }
+
+  claim Relay.learner_wrote.calls.size == if key.role is :learner { 1 } else { 0 }
+  claim before Relay.learner_wrote(relay, heard) {
+    identical(relay, (old @relays)[key.step]) and heard == old record
+  }
+
   @processes[key].idle = 0s
   match key.role {
     :teacher => @relays[key.step].teacher_wrote(record)
@@ -222,6 +235,9 @@ fn Chain.hear(edit self, key: Key, take record: Record) {
 }
 
 fn Chain.end(edit self, key: Key, ending: Ending) {
+  // No learner's ending stops the run, and an understudy that's cut short always does.
+  claim fails == (key.role is :teacher and ending is not :exited(0))
+
   // A last line needs no line ending, unless a crash may have cut it short.
   if ending is :exited(0) and @processes[key].output.end_line() is some(last) { @hear(key, last) }
   match key.role {

@@ -34,6 +34,8 @@ fn Credit.bar(self) -> Text {
 }
 
 pub fn render(budget: [Record], credits: [Credit]) -> List<u8> {
+  claim result.starts_with(lines.as_lines(budget) + ['\n'])
+
   var rows: List<List<Text>> = [["Step", "Learner", "Own records", "Understudy's"]]
   for at, credit in credits {
     rows.push([

@@ -64,6 +64,13 @@ fn report_understudy(steps: [Step], failure: chain.UnderstudyFailed) -> u8 {
 }
 
 fn show(steps: [Step], turns: [chain.Turn]) {
+  // The budget is all that the teacher's version of the last step wrote.
+  claim if succeeds {
+    io.printed() is some(out)
+      and turns.last() is some(turn)
+      and out.starts_with(lines.as_lines(turn.relay.expected) + ['\n'])
+  }
+
   var credits = List<Credit>()
   for at, step in steps { credits.push(Credit.new(step, turns[at].relay)) }
   last = turns.last() else panic("a class has at least one step")

@@ -76,6 +76,10 @@ type Chain {
 
 // Returns a Turn for each step, once all of the programs are gone.
 pub fn run(steps: [Step], receipts: [Record], limits: Limits) -> List<Turn> {
+  // Nothing that the programs write is passed on to the class's screen from here.
+  claim never uses Stdout
+  claim never uses Log
+
   var chain = Chain {
     limits,
     receipts,

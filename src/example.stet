@@ -11,6 +11,21 @@ pub data Example { input: List<Record>, expected: List<Record> }
 
 // Returns none if there's no mistake, or if it wasn't seen on anything less than the whole input.
 pub fn find(step: Step, input: [Record], in_class: Turn, limits: Limits) -> Example? {
+  // An example has really been run, and got the same verdict as in class.
+  claim if result is some(small) {
+    any chain.run(steps, records, _) returned turns {
+      identical(steps, [step])
+        and records == small.input
+        and turns.size > 0
+        and turns[0].relay.verdict == in_class.relay.verdict
+        and turns[0].relay.expected == small.expected
+    }
+  }
+
+  claim if result is not none { in_class.relay.verdict is :mistaken(_) }
+  claim never uses Stdout
+  claim never uses Log
+
   if in_class.relay.verdict is :flawless | :mistaken(:stopped(:not_started(_))) { return none }
   deadline = Clock.monotonic() + search_time
   var smallest: Example? = none

@@ -1,3 +1,8 @@
+import exec { FakeExec, FakeStreams, Script, Scripts }
+import ./class { Program }
+
+with Exec, Scripts = FakeExec.new(), Net = FakeStreams.new()
+
 type Index = Int where 0 <= it < 50
 
 test "shrinking leaves just the items that the mistake needs" (
@@ -31,4 +36,42 @@ test "shrinking stops when it's told to" {
 test "two crashes are alike if they end with the same words" {
   expect last_message("debug\nbad price at line 40\n") == last_message("bad price at line 1")
   expect last_message("Traceback\nKeyError\n") != last_message("Traceback\nValueError\n")
+}
+
+const right = Script { steps: [:stdout("right\n")] }
+const wrong = Script { steps: [:stdout("wrong\n")] }
+
+// In class the learner writes "wrong" for "right". On any part of the input, they play these
+// scripts.
+fn search(learner: Script, teacher: Script) -> Example? {
+  Exec.register_once("/bin/sh", wrong, ["learner"])
+  Exec.register_once("/bin/sh", right, ["teacher"])
+  Exec.register("/bin/sh", learner, ["learner"])
+  Exec.register("/bin/sh", teacher, ["teacher"])
+  step = Step {
+    title: "Tidy",
+    learner: "Ana",
+    program: Program { command: "learner", folder: "." },
+    understudy: Program { command: "teacher", folder: "." },
+  }
+
+  input = List.filled_by(16, at => "{at}".into_bytes())
+  limits = Limits { patience: 3s }
+  find(step, input, chain.run([step], input, limits)[0], limits)
+}
+
+test "a part that shows the same mistake is the example" {
+  expect search(wrong, right) == Example { input: [copy "0".bytes], expected: [copy "right".bytes] }
+}
+
+test "a part is no example if the mistake differs, or the teacher's version refuses it" {
+  other = Script { steps: [:stdout("other\n")] }
+  expect search(each(right, other, Script { code: 1 }), right) is none
+  expect search(wrong, each(other, Script { ..right, code: 1 })) is none
+}
+
+test "no new try starts once the search's time is up" {
+  began = Clock.monotonic()
+  expect search(Script { steps: [:sleep(24h)] }, right) is none
+  expect 20s <= Clock.monotonic() - began < 24s
 }

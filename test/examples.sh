@@ -32,6 +32,17 @@ expect_example crashes price 150
 expect_example doubles price 30
 [ "$(cat class/notes/doubles/example-expected.txt)" = 30 ] || fail "the example's answer is wrong"
 expect_text class/notes/doubles/note.txt '(. ./step.sh) < example-input.txt'
+
+# A learner who does as their note says sees the mistake, where the teacher's version makes none.
+for learner in wrong drops_last crashes doubles; do
+  notes=$PWD/class/notes/$learner
+  cp "$notes"/example-*.txt "class/learners/$learner"
+  (cd "class/learners/$learner"; sh -c "$(grep '< example-input.txt' "$notes/note.txt")" 2> errors) |
+    cmp -s - "$notes/example-expected.txt" && fail "$learner's example doesn't fail"
+  (cd class/teacher; sh "$learner.sh" < "$notes/example-input.txt") |
+    cmp - "$notes/example-expected.txt"
+done
+
 [ "$(ls class/notes/right)" = note.txt ] || fail "a right program was given an example"
 [ -z "$(find class/notes -perm /077)" ] || fail "other users can read the examples"
 [ ! -s err ] || fail "the class saw: $(cat err)"

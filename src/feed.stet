@@ -47,15 +47,13 @@ pub fn Feed.open() -> Feed {
 pub fn Feed.programs_end(self) -> net.ConnId { @reader.id() }
 
 // Offers the program the next part of `input`, which may only have grown since the last call, or
-// closes the pipe if it has read all that there will be. Returns whether it has read anything
-// since.
+// closes the pipe if it has read all that there will be. Returns whether it has read any more.
 pub fn Feed.refill(edit self, input: [Record], is_complete: Bool) -> Bool {
   proved require @follows(input, is_complete)
   claim @follows(input, is_complete)
 
   // The program is only offered what comes next, and sees the end only once it has read it all.
   claim every Net.write_some(_, bytes) returned _ { as_lines(input).starts_with(@taken + bytes) }
-  claim Net.write_some.calls.size <= 1
   claim if Net.close called { is_complete and @taken == as_lines(input) }
 
   // Nor is it left waiting, for a record or for the end.
@@ -64,7 +62,23 @@ pub fn Feed.refill(edit self, input: [Record], is_complete: Bool) -> Bool {
   }
 
   claim if is_complete and @taken == as_lines(input) { @is_closed }
+  claim if @is_closed and not old @is_closed { Net.close(@writer) called }
+
+  // What counts as read is what the pipe accepted, less what came back out of it.
   claim result == (@taken.size > (old @taken).size)
+  claim Net.read_some.calls.size == min(old @offered, 1) and Net.write_some.calls.size <= 1
+  claim if old @offered == 0 { @taken == old @taken }
+  claim every Net.read_some(_, _, max_bytes) returned outcome {
+    max_bytes >= old @offered
+      and if outcome is :ok(left) {
+        @taken.size == (old @taken).size + max(old @offered - left, 0)
+      }
+  }
+
+  claim if @offered > 0 { Net.write_some called }
+  claim every Net.write_some(_, _) returned outcome {
+    if outcome is :sent(sent) { @offered == sent }
+  }
 
   if @is_closed { return false }
   has_read = @withdraw()
@@ -75,15 +89,6 @@ pub fn Feed.refill(edit self, input: [Record], is_complete: Bool) -> Bool {
 
 // Empties the pipe, and returns whether the program had read any of what was there.
 fn Feed.withdraw(edit self) -> Bool {
-  claim @offered == 0 and @taken == old @taken + @buffer[old @at..@at]
-  claim Net.read_some.calls.size == if old @offered == 0 { 0 } else { 1 }
-  claim before Net.read_some(_, _, max_bytes) { max_bytes >= old @offered }
-  claim every Net.read_some(_, _, _) returned outcome {
-    if outcome is :ok(left) { @at == old @at + max(old @offered - left, 0) }
-  }
-
-  claim if old @offered == 0 { @at == old @at }
-
   if @offered == 0 { return false }
   var unread = List<u8>()
   unread.reserve(window_bytes)
@@ -109,10 +114,6 @@ fn Feed.top_up(edit self, input: [Record]) {
 
 fn Feed.offer(edit self) {
   proved require @offered == 0 and not @is_closed
-  claim Net.write_some.calls.size == 1
-  claim every Net.write_some(_, _) returned outcome {
-    if outcome is :sent(sent) { @offered == sent }
-  }
 
   bytes = @buffer[@at..].first_items(window_bytes)
   :sent(count) = Net.write_some(@writer, bytes) else panic("the pipe is open")

@@ -4,7 +4,7 @@
 SPEC.md is a short brief. These are the guesses that the owner may want to change.
 
 - **What is a record, and when is it right?** Here it's one line, and it's right if it's the same, byte for byte, as the teacher's line at the same position. So `12.5` for `12.50` is wrong, and so are the right records in another order.
-- **When does a step hang?** Here it's when it has all of its input, the teacher's version has finished, and it has neither taken input nor written a right record for 3 seconds (`--patience`).
+- **When does a step hang?** Here it's when it has all of its input, the teacher's version has finished, and it has neither taken input nor written a right record for 3 seconds (`--patience`). So a program that reads everything at once, as Python does with a small input, and then works in silence for longer is called hung.
 - **What if the teacher's version fails?** Nothing is then known to be right, so the run stops with no budget, no credit and no notes.
 - **How private is an example?** It's kept off the class's screen, in files that only the user who ran the class can read, for the teacher to hand out. The learners' programs run as that same user, so this guards against accidents and not against snooping.
 - **Which language?** The class is in Recife, but the brief is in English, and so are the display and the notes.

@@ -41,12 +41,26 @@ This isn't a sandbox: the programs run with your rights. All records are kept in
 Proved for one step, given the records of its two programs in any order of arrival (src/relay.stet):
 - What the step hands on is always the start of the teacher's output, and only ever grows at its end. Once the teacher's version has finished and the learner's is judged, it's all of that output. So a takeover neither repeats nor skips a record.
 - Every credited record is one that the learner's program wrote, and matches the teacher's at that position. The credit stops only at a record that's wrong, extra or missing.
+- A record is judged as soon as both programs have written it, and the verdict is final. Hearing a record never changes how the learner's program ended.
 - The counts that are passed to the display are that credit and the rest of the step's output. A bar is full only if the understudy wrote nothing.
 
-It's also proved that cutting a stream at its line feeds loses, repeats and moves no byte, and that records are joined with one line feed after each.
+Proved for the whole chain, whatever its programs do (src/chain.stet, src/feed.stet):
+- Both programs of a step are given the receipts, or the records of the teacher's version of the step before, once each and in order. Their input is closed only after they've read the last. This stops at the pipe: the runner takes back what's unread and offers it again, and relies on one read emptying a pipe of up to 64 KiB.
+- A learner's clock stays at zero until the step before has handed on everything and their understudy has finished. It starts again when their program is seen to read a byte or write a record, and the takeover for a hang comes only once it has reached the patience. Measuring that time is only tested.
+- No way of ending a learner's program stops the run, and any unclean end of an understudy does.
+- The display begins with all the records of the teacher's version of the last step.
+
+Also proved:
+- A stream is cut at every line feed, wherever its chunks end. No byte is lost, repeated or moved, except that a CR at the end of a line is dropped. Records are joined with one line feed after each.
+- A small example has really been run, and the learner's program got the same verdict on it as in class. Its right output is the teacher's from that run.
+- The runner prints nothing from the code that runs the programs or searches for examples.
+
+It's checked on every run that each understudy has finished, and each learner has been judged, before anything is shown.
 
 The rest is only tested, with simulated programs and with real ones:
-- carrying the records through the pipes, so that each learner gets correct input and the class gets its budget
-- CR LF, and last lines with no line ending
-- telling a hang from a wait, containing floods of output, and leaving no process behind
-- the printed table, the notes, their privacy and the search for small examples
+- that each program is joined to its own pipes, that all it writes there reaches the judging, and that the run comes to an end
+- that programs get their input whole if they read slowly, don't block or enlarge their pipe
+- reading the receipts, and when a last line with no line ending counts
+- containing floods of output, and leaving no process behind
+- keeping the programs away from the class's screen and keyboard
+- the printed table, the notes, their privacy, and that a small example is found

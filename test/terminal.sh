@@ -6,7 +6,10 @@ set -eu
 # on_terminal COMMAND... gives the command a terminal, and leaves what it showed in the file screen.
 # What's on standard input is typed there.
 on_terminal() {
-  python3 -c 'import pty, sys; sys.exit(pty.spawn(sys.argv[1:]) != 0)' "$@" > screen
+  python3 -c '
+import pty, signal, sys
+signal.signal(signal.SIGINT, signal.SIG_DFL)  # It is ignored if the tests run in the background.
+sys.exit(pty.spawn(sys.argv[1:]) != 0)' "$@" > screen
 }
 
 seq 1 10 > receipts

@@ -1,4 +1,4 @@
-import exec { FakeExec, FakeStreams, Script, Scripts }
+import exec { FakeExec, FakeStreams, Script, ScriptStep, Scripts }
 import ./class { Program }
 
 with Exec, Scripts = FakeExec.new(), Net = FakeStreams.new()
@@ -74,4 +74,29 @@ test "no new try starts once the search's time is up" {
   began = Clock.monotonic()
   expect search(Script { steps: [:sleep(24h)] }, right) is none
   expect 20s <= Clock.monotonic() - began < 24s
+}
+
+type Move = works | writes_record | writes_piece | complains
+type Moves = List<Move> where it.size <= 4
+
+// A program that goes on making these moves for far longer than any search should take.
+fn repeating(moves: [Move]) -> Script {
+  round: List<ScriptStep> = moves.map(move => match move {
+    :works => ScriptStep.sleep(2s)
+    :writes_record => ScriptStep.stdout("right\n")
+    :writes_piece => ScriptStep.stdout("ri")
+    :complains => ScriptStep.stderr("still here\n")
+  })
+
+  Script { steps: List.filled(40, round).flat_map(steps => copy steps) }
+}
+
+test "the search ends on time, whatever the programs do on a part" (
+  learner: Moves,
+  teacher: Moves,
+) {
+  set_time_limit(120s)
+  began = Clock.monotonic()
+  expect search(repeating(learner), repeating(teacher)) is none
+  expect Clock.monotonic() - began < 24s
 }

@@ -1,5 +1,5 @@
 #!/bin/sh
-# A teacher's version that's right on the class's input, and never ends on some parts of it.
+# Teachers' versions that are right on the class's input, and never end on some parts of it.
 set -eu
 . "$(dirname "$0")/common.sh"
 
@@ -16,3 +16,14 @@ expect_example_despite() {
 
 # Without the END, this one writes empty lines forever.
 expect_example_despite 'while read -r n; [ "$n" != END ]; do echo "$n"; done'
+
+for runaway in 'sleep 100' 'while sleep 0.2; do echo more; done'; do
+  expect_example_despite "while read -r n || { $runaway; }; [ \"\$n\" != END ]; do echo \"\$n\"; done"
+done
+
+# A flood is stopped long before it can fill the runner's memory, whether or not it has lines.
+for flood in yes 'cat /dev/zero'; do
+  expect_example_despite "tee seen | sed /END/d
+    grep -q END seen || { $flood | head -c 2000000 && touch flooded; }"
+  [ ! -e class/teacher/flooded ] || fail "the runner took all that $flood wrote"
+done

@@ -32,9 +32,12 @@ type Role = teacher | learner
 // Names one of the running programs.
 data Key { step: Size, role: Role }
 
+// How long a step took until both of its programs were gone, and how much its understudy wrote.
+pub data Cost { time: Duration = 0s, bytes: Int = 0 }
+
 // What came of one finished step. `errors` is the end of the learner's standard error, and
 // `unfinished` is a line that their program began but never ended.
-pub data Turn { relay: Relay, errors: List<u8>, unfinished: List<u8> }
+pub data Turn { relay: Relay, errors: List<u8>, unfinished: List<u8>, cost: Cost = Cost {} }
   where relay.has_all_expected and relay.verdict is not :undecided
 
 // Without the teacher's version nothing is known to be right, so nobody can be judged.
@@ -46,6 +49,7 @@ type Chain {
   running: Children<Key>,
   processes: Map<Key, Process> = Map(),
   relays: List<Relay>,
+  began: MonotonicTime,
   tick: Duration = shortest_tick,
 }
   // Everybody is judged on correct input. What a program has read is a start of what the teacher's
@@ -80,11 +84,49 @@ pub fn run(steps: [Step], receipts: [Record], limits: Limits) -> List<Turn> {
   claim never uses Stdout
   claim never uses Log
 
+  var chain = Chain.begin(steps, receipts, limits)
+  while not chain.running.is_empty() {
+    chain.advance() catch e {
+      chain.running.stop_all()
+      fail e
+    }
+  }
+
+  chain.into_turns()
+}
+
+// Runs one step by itself, on records that its understudy may never have been meant for. Returns
+// none if the understudy fails, or once the step has cost more than `allowance`.
+pub fn rerun(step: Step, input: [Record], limits: Limits, allowance: Cost) -> Turn? {
+  var chain = Chain.begin([step], input, limits)
+  while not chain.running.is_empty() {
+    chain.advance() catch UnderstudyFailed(_) {
+      chain.running.stop_all()
+      return none
+    }
+
+    cost = chain.cost_of(0)
+    if cost.time > allowance.time or cost.bytes > allowance.bytes {
+      chain.running.stop_all()
+      return none
+    }
+  }
+
+  chain.into_turns()[0]
+}
+
+// What both programs of a step were given to read.
+pub fn input_of_step(step: Size, receipts: [Record], turns: [Turn]) -> [Record] {
+  if step == 0 { receipts } else { turns[step - 1].relay.output() }
+}
+
+fn Chain.begin(steps: [Step], receipts: [Record], limits: Limits) -> Chain {
   var chain = Chain {
     limits,
     receipts,
     running: Children<Key>.new(max_queued_bytes: 0),
     relays: steps.map(_ => Relay.new()),
+    began: Clock.monotonic(),
   }
 
   // The understudies start first, in case a learner's program uses up the system's processes.
@@ -93,17 +135,7 @@ pub fn run(steps: [Step], receipts: [Record], limits: Limits) -> List<Turn> {
   }
 
   for at, step in steps { chain.start(Key { step: at, role: :learner }, step.program) }
-  chain.play() catch e {
-    chain.running.stop_all()
-    fail e
-  }
-
-  chain.into_turns()
-}
-
-// What both programs of a step were given to read.
-pub fn input_of_step(step: Size, receipts: [Record], turns: [Turn]) -> [Record] {
-  if step == 0 { receipts } else { turns[step - 1].relay.output() }
+  chain
 }
 
 fn Chain.start(edit self, key: Key, program: class.Program) {
@@ -115,17 +147,16 @@ fn Chain.start(edit self, key: Key, program: class.Program) {
   if not @running.add(key, started) { panic("each program is started once") }
 }
 
-fn Chain.play(edit self) {
-  while not @running.is_empty() {
-    @wait()
-    while @running.next() is some(event) { @handle(event) }
-    for key in @processes.keys() {
-      if @running.has(key) { @feed(key) }
-    }
-
-    for key in @processes.keys() { @end_if_hung(key) }
-    for step in 0..@relays.size { @restrain_learner(step) }
+// Waits for at most a tick, and deals with all that has happened.
+fn Chain.advance(edit self) {
+  @wait()
+  while @running.next() is some(event) { @handle(event) }
+  for key in @processes.keys() {
+    if @running.has(key) { @feed(key) }
   }
+
+  for key in @processes.keys() { @end_if_hung(key) }
+  for step in 0..@relays.size { @restrain_learner(step) }
 }
 
 // Stops a learner's program once it has been judged. Until then, this keeps one that prints without
@@ -207,12 +238,16 @@ fn Chain.feed(edit self, key: Key) {
 fn Chain.handle(edit self, event: children.Event<Key>) {
   @tick = shortest_tick
   match event {
-    :output(key, chunk) => for record in take @processes[key].output.add(chunk) {
-      @hear(key, record)
+    :output(key, chunk) => {
+      @processes[key].output_bytes += chunk.size
+      for record in take @processes[key].output.add(chunk) { @hear(key, record) }
     }
     :error(key, chunk) => @processes[key].add_errors(chunk)
     :writable(_) => panic("input goes through each program's Feed")
-    :exited(key, result) => @end(key, process.ending_of(result))
+    :exited(key, result) => {
+      @processes[key].ended = Clock.monotonic()
+      @end(key, process.ending_of(result))
+    }
   }
 }
 
@@ -251,11 +286,28 @@ fn Chain.end(edit self, key: Key, ending: Ending) {
   }
 }
 
+// What the step has cost so far.
+fn Chain.cost_of(self, step: Size) -> Cost {
+  teacher = @processes[Key { step, role: :teacher }]
+  learner = @processes[Key { step, role: :learner }]
+  now = Clock.monotonic()
+  Cost {
+    time: max(teacher.ended else now, learner.ended else now) - @began,
+    bytes: teacher.output_bytes,
+  }
+}
+
 fn Chain.into_turns(take self) -> List<Turn> {
+  costs = List.filled_by(@relays.size, step => @cost_of(step))
   var turns = List<Turn>()
   for step, relay in take @relays {
     learner = @processes[Key { step, role: :learner }]
-    turns.push(Turn { relay, errors: learner.errors, unfinished: learner.output.unfinished })
+    turns.push(Turn {
+      relay,
+      errors: learner.errors,
+      unfinished: learner.output.unfinished,
+      cost: costs[step],
+    })
   }
 
   turns

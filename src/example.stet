@@ -1,11 +1,14 @@
 // Looks for a few records on which a learner's program makes the mistake that it made in class.
 // These runs come after the class's, and change nobody's credit.
-import ./chain { Limits, Turn }
+import ./chain { Cost, Limits, Turn }
 import ./class { Step }
 import ./lines { Record }
 
 // After this long, the search settles for the smallest example that it has.
 const search_time = 20s
+
+// Room for a part's output to be longer than the whole's, however short that was.
+const spare_bytes = 64 << 10
 
 pub data Example { input: List<Record>, expected: List<Record> }
 
@@ -13,12 +16,12 @@ pub data Example { input: List<Record>, expected: List<Record> }
 pub fn find(step: Step, input: [Record], in_class: Turn, limits: Limits) -> Example? {
   // An example has really been run, and got the same verdict as in class.
   claim if result is some(small) {
-    any chain.run(steps, records, _) returned turns {
-      identical(steps, [step])
+    any chain.rerun(tried, records, _, _) returned outcome {
+      identical(tried, step)
         and records == small.input
-        and turns.size > 0
-        and turns[0].relay.verdict == in_class.relay.verdict
-        and turns[0].relay.expected == small.expected
+        and outcome is some(turn)
+        and turn.relay.verdict == in_class.relay.verdict
+        and turn.relay.expected == small.expected
     }
   }
 
@@ -28,13 +31,20 @@ pub fn find(step: Step, input: [Record], in_class: Turn, limits: Limits) -> Exam
 
   if in_class.relay.verdict is :flawless | :mistaken(:stopped(:not_started(_))) { return none }
   deadline = Clock.monotonic() + search_time
+
+  // A version that's right on the whole input may never end on a part, as when it reads up to a
+  // last line that was left out. So a try may cost only a little more than the step did in class.
+  allowance = Cost {
+    time: in_class.cost.time + limits.patience,
+    bytes: 2 * in_class.cost.bytes + spare_bytes,
+  }
+
   var smallest: Example? = none
   shrink(input, in_class.relay.credited, candidate => {
     if Clock.monotonic() >= deadline { return :give_up }
 
     // If the teacher's version refuses these records, they aren't a correct input.
-    turn =
-      (chain.run([step], candidate, limits) catch chain.UnderstudyFailed(_) { return :reject })[0]
+    turn = chain.rerun(step, candidate, limits, allowance) else return :reject
     if not is_same_mistake(turn, in_class) { return :reject }
     smallest = Example { input: copy candidate, expected: turn.relay.expected }
     :accept

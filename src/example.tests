@@ -43,9 +43,9 @@ const wrong = Script { steps: [:stdout("wrong\n")] }
 
 // In class the learner writes "wrong" for "right". On any part of the input, they play these
 // scripts.
-fn search(learner: Script, teacher: Script) -> Example? {
+fn search(learner: Script, teacher: Script, teacher_in_class: Script = right) -> Example? {
   Exec.register_once("/bin/sh", wrong, ["learner"])
-  Exec.register_once("/bin/sh", right, ["teacher"])
+  Exec.register_once("/bin/sh", teacher_in_class, ["teacher"])
   Exec.register("/bin/sh", learner, ["learner"])
   Exec.register("/bin/sh", teacher, ["teacher"])
   step = Step {
@@ -68,6 +68,11 @@ test "a part is no example if the mistake differs, or the teacher's version refu
   other = Script { steps: [:stdout("other\n")] }
   expect search(each(right, other, Script { code: 1 }), right) is none
   expect search(wrong, each(other, Script { ..right, code: 1 })) is none
+}
+
+test "a teacher's version may be as slow, and write as much, as it did in class" {
+  heavy = Script { steps: [:sleep(10s), :stdout("right\n" + "x".repeat(3 * spare_bytes))] }
+  expect search(wrong, heavy, teacher_in_class: heavy) is some(small) and small.input.size == 1
 }
 
 test "no new try starts once the search's time is up" {

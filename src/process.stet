@@ -17,10 +17,12 @@ pub data Process {
   // This is none if there was no pipe to be had, and so it never started.
   input: Feed?,
   output: Splitter = Splitter.new(),
+  output_bytes: Int = 0,
   // The end of what it has written to standard error.
   errors: List<u8> = [],
   // How long it has kept the class waiting, since it last took input or wrote a record.
   idle: Duration = 0s,
+  ended: MonotonicTime? = none,
 }
 
 pub fn Process.add_errors(edit self, bytes: [u8]) {

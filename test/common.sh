@@ -33,6 +33,14 @@ expect_credit() {
   grep -Eq "^[0-9]+\. .* $1 +$2 +$3( |\$)" out || fail "$1 should have $2 and $3: $(tail -n 12 out)"
 }
 
+# follow_note LEARNER does as their note says, in their folder, and prints what the command did.
+follow_note() (
+  line=$(sed '1,/folder and run:$/d; /^Once that works/,$d' "class/notes/$1/note.txt")
+  cp "class/notes/$1"/*.txt "class/learners/$1"
+  cd "class/learners/$1"
+  sh -c "$line" 2> errors
+)
+
 eventually() {
   for _ in $(seq 100); do
     if "$@"; then return; fi

@@ -36,9 +36,8 @@ expect_text class/notes/doubles/note.txt '(. ./step.sh) < example-input.txt'
 # A learner who does as their note says sees the mistake, where the teacher's version makes none.
 for learner in wrong drops_last crashes doubles; do
   notes=$PWD/class/notes/$learner
-  cp "$notes"/example-*.txt "class/learners/$learner"
-  (cd "class/learners/$learner"; sh -c "$(grep '< example-input.txt' "$notes/note.txt")" 2> errors) |
-    cmp -s - "$notes/example-expected.txt" && fail "$learner's example doesn't fail"
+  follow_note "$learner" | cmp -s - "$notes/example-expected.txt" &&
+    fail "$learner's example doesn't fail"
   (cd class/teacher; sh "$learner.sh" < "$notes/example-input.txt") |
     cmp - "$notes/example-expected.txt"
 done
@@ -46,3 +45,11 @@ done
 [ "$(ls class/notes/right)" = note.txt ] || fail "a right program was given an example"
 [ -z "$(find class/notes -perm /077)" ] || fail "other users can read the examples"
 [ ! -s err ] || fail "the class saw: $(cat err)"
+
+# This program's mistake only shows on a pipe, since `head` gives back to a file what it didn't use.
+new_class
+add_step ana 'head -n 1; sort -n' 'read -r heading; echo "$heading"; sort -n'
+run_class 0 receipts
+if follow_note ana | cmp -s - class/notes/ana/example-expected.txt; then
+  fail "ana's example doesn't fail when she does as her note says"
+fi

@@ -34,11 +34,12 @@ expect_credit() {
 }
 
 # follow_note LEARNER does as their note says, in their folder, and prints what the command did.
+# A learner's own shell is usually bash.
 follow_note() (
   line=$(sed '1,/folder and run:$/d; /^Once that works/,$d' "class/notes/$1/note.txt")
   cp "class/notes/$1"/*.txt "class/learners/$1"
   cd "class/learners/$1"
-  sh -c "$line" 2> errors
+  "$(command -v bash || echo sh)" -c "$line" 2> errors
 )
 
 eventually() {

@@ -30,5 +30,6 @@ SPEC.md is a short brief. These are the guesses that the owner may want to chang
 - A learner whose folder or program is missing gets a takeover like anybody else. So does one whose folder is a link that leads out of the class's folder.
 - Each learner has one step, so two names can't be the same, even in different capitals.
 - After the display, a step with a mistake is run again, in both versions, on parts of its input. A part is the example only if the teacher's version accepts it and the learner's makes the same mistake as in class. A try is dropped once it has taken the patience longer than the step did in class, or the teacher's version has written twice as much and 64 KiB more. No new try starts after 20 seconds for that learner, and if none worked the example is the whole input.
+- A note's line runs the learner's command as the class did: by /bin/sh, reading a pipe, and with the same memory limit.
 - A note has the last 4 KiB of the program's standard error. An understudy's is shown only if it fails.
 - A class can't be run twice at once.

@@ -1,7 +1,8 @@
 // The words of a learner's note.
 import printf
+import shlex
 import unicode
-import ./chain { Turn }
+import ./chain { Limits, Turn }
 import ./class { Step }
 import ./example { Example }
 import ./lines { Record }
@@ -12,7 +13,7 @@ const context_bytes = 80
 
 const listed_records = 12
 
-pub fn note(step: Step, turn: Turn, example: Example? = none) -> Text {
+pub fn note(step: Step, turn: Turn, limits: Limits, example: Example? = none) -> Text {
   relay = turn.relay
   records = relay.expected.size.with_noun("record", "records")
   opening = "{step.learner}, your program for \"{step.title}\""
@@ -23,17 +24,25 @@ pub fn note(step: Step, turn: Turn, example: Example? = none) -> Text {
     {opening} is credited with {relay.credited.with_commas()} of {records}.
 
     {explain(mistake, turn)}
-    {how_to_repeat(step, example)}
+    {how_to_repeat(shell_line(step, limits), example)}
     """
 }
 
-fn how_to_repeat(step: Step, example: Example?) -> Text {
+// Runs the learner's command as the class did, whichever shell it's typed into.
+fn shell_line(step: Step, limits: Limits) -> Text {
+  limit = if limits.memory is some(bytes) { "ulimit -d {bytes / 1024}; " } else { "" }
+  "/bin/sh -c {shlex.quote(limit + step.program.command)}"
+}
+
+// The input comes through a pipe, as in class. A program can go back in a file, and so may be right
+// on one.
+fn how_to_repeat(line: Str, example: Example?) -> Text {
   some(small) = example else {
     return """
       Its input is in input.txt, and the right output is in expected.txt. To try it again, copy them
       to your folder and run:
 
-        ({step.program.command}) < input.txt
+        cat input.txt | {line}
 
       """
   }
@@ -45,7 +54,7 @@ fn how_to_repeat(step: Step, example: Example?) -> Text {
     {listing(small.expected)}
     To try it, copy those files to your folder and run:
 
-      ({step.program.command}) < example-input.txt
+      cat example-input.txt | {line}
 
     Once that works, try the whole of input.txt, and compare the output with expected.txt.
 

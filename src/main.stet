@@ -78,10 +78,17 @@ fn show(steps: [Step], turns: [chain.Turn]) {
 }
 
 // Tries every learner's note, even if one can't be saved, and returns whether they all were.
-fn save_notes(folder: Path, steps: [Step], receipts: [Record], turns: [chain.Turn]) -> Bool {
+fn save_notes(
+  folder: Path,
+  steps: [Step],
+  receipts: [Record],
+  turns: [chain.Turn],
+  limits: chain.Limits,
+) -> Bool {
   var are_all_saved = true
   for at, step in steps {
-    notes.save(folder, step, chain.input_of_step(at, receipts, turns), turns[at]) catch e {
+    input = chain.input_of_step(at, receipts, turns)
+    notes.save(folder, step, input, turns[at], limits) catch e {
       _ = report(:output_lost, "{step.learner}'s note wasn't saved: {e}")
       are_all_saved = false
     }
@@ -101,7 +108,7 @@ fn add_examples(
   are_saved = tasks.map_index(steps.size, max_tasks: Process.cpu_count(), at => {
     input = chain.input_of_step(at, receipts, turns)
     small = example.find(steps[at], input, turns[at], limits) else return true
-    notes.add_example(folder, steps[at], turns[at], small) catch e {
+    notes.add_example(folder, steps[at], turns[at], limits, small) catch e {
       _ = report(:output_lost, "{steps[at].learner}'s example wasn't saved: {e}")
       return false
     }
@@ -129,18 +136,17 @@ fn main() -> u8 {
     )
   }
 
-  turns = chain.run(steps, receipts, options.limits()) catch e {
-    return report_understudy(steps, e)
-  }
+  limits = options.limits()
+  turns = chain.run(steps, receipts, limits) catch e { return report_understudy(steps, e) }
 
   // The search for examples takes a while, so the class doesn't wait for it, and the notes are
   // already of use if it's interrupted.
-  are_notes_saved = save_notes(notes_folder, steps, receipts, turns)
+  are_notes_saved = save_notes(notes_folder, steps, receipts, turns, limits)
   show(steps, turns) catch e {
     return report(:output_lost, "the display is incomplete: {e}")
   }
 
   tell("\nPreparing the learners' notes in {notes_folder.display()} ...")
-  are_examples_saved = add_examples(notes_folder, steps, receipts, turns, options.limits())
+  are_examples_saved = add_examples(notes_folder, steps, receipts, turns, limits)
   if are_notes_saved and are_examples_saved { 0 } else { Failure.output_lost.exit_code }
 }

@@ -1,7 +1,7 @@
 // The class's notes/ folder, which has a private folder for each learner.
 import io
 import ./advice
-import ./chain { Turn }
+import ./chain { Limits, Turn }
 import ./class { Step }
 import ./example { Example }
 import ./lines { Record }
@@ -15,7 +15,7 @@ pub fn claim_folder(notes: Path) -> io.Lock {
 
 // Replaces what an earlier run left for this learner. note.txt is saved last, so the files that it
 // speaks of are always there.
-pub fn save(notes: Path, step: Step, input: [Record], turn: Turn) {
+pub fn save(notes: Path, step: Step, input: [Record], turn: Turn, limits: Limits) {
   folder: Path = "{notes}/{step.learner}"
   io.remove("{folder}/note.txt")
   io.remove_tree(folder)
@@ -25,13 +25,13 @@ pub fn save(notes: Path, step: Step, input: [Record], turn: Turn) {
     io.save_private("{folder}/expected.txt", lines.join(turn.relay.expected))
   }
 
-  io.save_private("{folder}/note.txt", advice.note(step, turn))
+  io.save_private("{folder}/note.txt", advice.note(step, turn, limits))
 }
 
 // Adds a small example to the note that `save` has left.
-pub fn add_example(notes: Path, step: Step, turn: Turn, small: Example) {
+pub fn add_example(notes: Path, step: Step, turn: Turn, limits: Limits, small: Example) {
   folder: Path = "{notes}/{step.learner}"
   io.save_private("{folder}/example-input.txt", lines.join(small.input))
   io.save_private("{folder}/example-expected.txt", lines.join(small.expected))
-  io.save_private("{folder}/note.txt", advice.note(step, turn, small))
+  io.save_private("{folder}/note.txt", advice.note(step, turn, limits, small))
 }

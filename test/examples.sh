@@ -53,3 +53,13 @@ run_class 0 receipts
 if follow_note ana | cmp -s - class/notes/ana/example-expected.txt; then
   fail "ana's example doesn't fail when she does as her note says"
 fi
+
+# This one hangs on 8. Without the END it hangs too, but only once it has written every record.
+{ seq 1 10; echo END; } > receipts
+new_class
+add_step bia 'while :; do
+    read -r n || sleep 100
+    case $n in END) exit;; 8) sleep 100;; *[02468]) echo "$n";; esac
+  done' 'sed -n "/[02468]\$/p"'
+run_class 0 receipts --patience 1s
+expect_example bia 8

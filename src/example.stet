@@ -14,7 +14,8 @@ pub data Example { input: List<Record>, expected: List<Record> }
 
 // Returns none if there's no mistake, or if it wasn't seen on anything less than the whole input.
 pub fn find(step: Step, input: [Record], in_class: Turn, limits: Limits) -> Example? {
-  // An example has really been run, and got the same verdict as in class.
+  // An example has really been run, and got the same verdict as in class. If the learner's program
+  // missed a record in class then it misses one there, and not otherwise.
   claim if result is some(small) {
     any chain.rerun(tried, records, _, _) returned outcome {
       identical(tried, step)
@@ -22,6 +23,8 @@ pub fn find(step: Step, input: [Record], in_class: Turn, limits: Limits) -> Exam
         and outcome is some(turn)
         and turn.relay.verdict == in_class.relay.verdict
         and turn.relay.expected == small.expected
+        and (turn.relay.credited < small.expected.size)
+          == (in_class.relay.credited < in_class.relay.expected.size)
     }
   }
 

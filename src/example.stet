@@ -59,6 +59,7 @@ pub fn find(step: Step, input: [Record], in_class: Turn, limits: Limits) -> Exam
 // Any failure won't do. Leaving out records, such as a heading, can break a program in ways that
 // the real input never would.
 fn is_same_mistake(one: Turn, other: Turn) -> Bool {
+  if (one.relay.next_expected() is none) != (other.relay.next_expected() is none) { return false }
   one.relay.verdict == other.relay.verdict and match one.relay.verdict {
     :mistaken(:wrong(_)) | :mistaken(:stopped(:exited(0))) =>
       one.relay.next_expected() == other.relay.next_expected()

@@ -43,6 +43,9 @@ pub data Turn { relay: Relay, errors: List<u8>, unfinished: List<u8>, cost: Cost
 // Without the teacher's version nothing is known to be right, so nobody can be judged.
 pub data UnderstudyFailed { step: Size, ending: Ending, errors: List<u8> }
 
+// The runner can't hold the pipes of so many programs, which is no fault of theirs.
+pub data OutOfFiles {}
+
 type Chain {
   limits: Limits,
   receipts: [Record],
@@ -96,9 +99,10 @@ pub fn run(steps: [Step], receipts: [Record], limits: Limits) -> List<Turn> {
 }
 
 // Runs one step by itself, on records that its understudy may never have been meant for. Returns
-// none if the understudy fails, or once the step has cost more than `allowance`.
+// none if it can't be run, if the understudy fails, or once the step has cost more than
+// `allowance`.
 pub fn rerun(step: Step, input: [Record], limits: Limits, allowance: Cost) -> Turn? {
-  var chain = Chain.begin([step], input, limits)
+  var chain = Chain.begin([step], input, limits) catch OutOfFiles(_) { return none }
   while not chain.running.is_empty() {
     chain.advance() catch UnderstudyFailed(_) {
       chain.running.stop_all()
@@ -141,8 +145,12 @@ fn Chain.begin(steps: [Step], receipts: [Record], limits: Limits) -> Chain {
 fn Chain.start(edit self, key: Key, program: class.Program) {
   require key.step < @relays.size
 
+  // No other failure to start stops the run here, since it may be a learner's doing.
+  claim every process.start(_, _) returned outcome { fails == (outcome.1 is :failed(:too_many)) }
+
   memory = if key.role is :learner { @limits.memory } else { none }
   (fresh, started) = process.start(program, memory)
+  if started is :failed(:too_many) { fail OutOfFiles {} }
   @processes[key] = fresh
   if not @running.add(key, started) { panic("each program is started once") }
 }

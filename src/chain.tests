@@ -147,12 +147,17 @@ test "in any class, everybody gets correct input and just the credit they earned
   }
 }
 
-test "whichever programs die or stall, there's a whole budget or a failed understudy" {
+test "whichever programs die or stall, there's a whole budget or none" {
   first: List<ScriptStep> = [:read_to_end, :stdout("a1\na2\na3\n")]
   second: List<ScriptStep> = [:read_to_end, :stdout("b1\nb2\nb3\n")]
   steps = [step_of("Ana", first, first), step_of("Bia", second, second)]
   simulate(() => {
-    turns = run(steps, [copy "r".bytes], limits) catch UnderstudyFailed(_) { return }
+    turns = run(steps, [copy "r".bytes], limits) catch e {
+      match e {
+        UnderstudyFailed(_) | OutOfFiles(_) => return
+      }
+    }
+
     expect lines.join(turns[1].relay.output()) == "b1\nb2\nb3\n".bytes
     expect input_of("Bia's understudy") == "a1\na2\na3\n"
 

@@ -137,7 +137,13 @@ fn main() -> u8 {
   }
 
   limits = options.limits()
-  turns = chain.run(steps, receipts, limits) catch e { return report_understudy(steps, e) }
+  turns = chain.run(steps, receipts, limits) catch e {
+    return match e {
+      chain.UnderstudyFailed(failure) => report_understudy(steps, failure)
+      chain.OutOfFiles(_) =>
+        report(:bad_setup, "this class needs more open files than ulimit -n allows")
+    }
+  }
 
   // The search for examples takes a while, so the class doesn't wait for it, and the notes are
   // already of use if it's interrupted.

@@ -37,3 +37,12 @@ new_class
 add_step davi 'for _ in 1 2 3 4 5 6 7 8; do read -r x; sleep 0.5; done; wc -l' 'sed 1,8d | wc -l'
 run_class 0 receipts
 expect_credit davi 1 0
+
+# This one reads everything at once, and then works in silence, so it can't be told from one that
+# has hung. Its example will come out right at home, and its note has to explain that.
+new_class
+add_step eva 'cat > seen; sleep 5; wc -l < seen' 'wc -l'
+echo 1 > one
+run_class 0 one --patience 1500ms
+expect_credit eva 0 1
+expect_text class/notes/eva/note.txt 'takes more than 1.5s without reading or writing'

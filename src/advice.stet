@@ -23,7 +23,7 @@ pub fn note(step: Step, turn: Turn, limits: Limits, example: Example? = none) ->
   """
     {opening} is credited with {relay.credited.with_commas()} of {records}.
 
-    {explain(mistake, turn)}
+    {explain(mistake, turn, limits.patience)}
     {how_to_repeat(shell_line(step, limits), example)}
     """
 }
@@ -71,7 +71,7 @@ fn listing(records: [Record]) -> Text {
   text
 }
 
-fn explain(mistake: Mistake, turn: Turn) -> Text {
+fn explain(mistake: Mistake, turn: Turn, patience: Duration) -> Text {
   number = turn.relay.credited + 1
   expected = turn.relay.next_expected()
   var text = match mistake {
@@ -89,7 +89,10 @@ fn explain(mistake: Mistake, turn: Turn) -> Text {
 
   if mistake is :stopped(ending) {
     if not turn.unfinished.is_empty() { text.add("  begun:    {quote(turn.unfinished)}\n") }
-    if ending is :hung { text.add("Look for a loop that never ends.\n") }
+    if ending is :hung {
+      text.add("Look for a loop that never ends,\n")
+      text.add("or for work that takes more than {patience} without reading or writing.\n")
+    }
   }
 
   if not turn.errors.is_empty() {

@@ -7,7 +7,7 @@ fn explained(expected: [Str], yours: [Str], ending: Ending, unfinished: Str = ""
   for record in yours { relay.learner_wrote(copy record.bytes) }
   relay.learner_ended(ending)
   :mistaken(mistake) = relay.verdict else panic("there's no mistake")
-  explain(mistake, Turn { relay, errors: [], unfinished: copy unfinished.bytes })
+  explain(mistake, Turn { relay, errors: [], unfinished: copy unfinished.bytes }, 3s)
 }
 
 test "a wrong record is shown below the right one" {

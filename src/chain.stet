@@ -170,6 +170,11 @@ fn Chain.advance(edit self) {
 // Stops a learner's program once it has been judged. Until then, this keeps one that prints without
 // end from filling the runner's memory: it's left to wait on a full pipe for the teacher.
 fn Chain.restrain_learner(edit self, step: Size) {
+  // A program that's stopped counts as hung, so one that's still being heard never is.
+  claim every Children<Key>.stop(_, stopped) returned _ {
+    stopped == Key { step, role: :learner } and not @relays[step].is_listening()
+  }
+
   key = Key { step, role: :learner }
   edit relay = @relays[step]
   edit output = @processes[key].output

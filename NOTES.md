@@ -5,6 +5,13 @@ SPEC.md is a short brief. These are the guesses that the owner may want to chang
 
 - **What is a record, and when is it right?** Here it's one line, and it's right if it's the same, byte for byte, as the teacher's line at the same position. So `12.5` for `12.50` is wrong, and so are the right records in another order.
 - **When does a step hang?** Here it's when it has all of its input, the teacher's version has finished, and it has neither taken input nor written a right record for 3 seconds (`--patience`). So a program that reads everything at once, as Python does with a small input, and then works in silence for longer is called hung.
+- **Should the patience count only the time that a program had a processor?** Here it's time on the clock, which falls short of rule 5 on a busy machine. A right program that needs 1.5 seconds of work was called hung when twelve others spun on four cores. The alternative is to subtract the time that its processes waited for a core.
+- **Should a record count once it's printed, though it's still in the program's buffer?** Here it doesn't, and only Python is told not to buffer. A Perl program that hung on record 8 was credited with 0, and told that it hung before record 1. The alternative is to give each program a private terminal for its output, on which some would add colours.
+- **Should memory be limited by default?** Here a learner's program that loops while adding to a list takes gigabytes unless there's `--memory`. A teacher's version that writes for ever in class has no limit at all, and `yes` used up 24 GB in half a minute. Any default would also refuse some large class.
+- **May the search for an example change a program's files?** Here it runs in the same folders as the class, so a teacher's `tee saved` was left holding one record. The alternative is to run in a copy, which breaks a command that uses `../`.
+- **When is a hang or crash on a part the same mistake?** Here it has to end in the same way, with records missing in both runs or in neither. A step that writes only a total may so get an example on which it hangs for another reason. The alternative, to ask for the same missing record, leaves such a step no small example.
+- **Should a run keep other files in `notes/NAME/`?** Here it deletes them without warning, even the teacher's own. The alternative is to replace only the five files that it writes.
+- **Whose fault is it if a learner's program can't be started?** Here it's a takeover, unless the runner is out of open files. So a right program gets no credit if its folder is a link out of the class's, or the system refuses another process. The alternative is not to start the class, which would let one learner stop everybody.
 - **What if the teacher's version fails?** Nothing is then known to be right, so the run stops with no budget, no credit and no notes.
 - **How private is an example?** It's kept off the class's screen, in files that only the user who ran the class can read, for the teacher to hand out. The learners' programs run as that same user, so this guards against accidents and not against snooping.
 - **Which language?** The class is in Recife, but the brief is in English, and so are the display and the notes.
@@ -23,7 +30,7 @@ SPEC.md is a short brief. These are the guesses that the owner may want to chang
 - A line may end in LF or CR LF, and an empty line is a record. A last line with no ending counts only if its program then ends cleanly.
 - A program ends cleanly if it exits with 0 and leaves no process running. A learner's program that writes every record and then doesn't, or writes one too many, keeps its credit, and only its note tells of the mistake.
 - No program has a terminal, even when the runner does, so opening /dev/tty fails at once.
-- An exit code from 129 to 159 is reported as the signal that a shell means by it.
+- An exit code from 129 to 159 is reported as the signal that a shell means by it, even if the program chose that code.
 - A program takes input whenever it reads a byte from its pipe. Working through what it has already read into a buffer of its own doesn't count.
 - A record that's still in a program's own buffer when it's killed was never produced. Python is told not to buffer.
 - An unfinished line that's 64 KiB longer than the right one is judged as it stands.
@@ -32,4 +39,4 @@ SPEC.md is a short brief. These are the guesses that the owner may want to chang
 - After the display, a step with a mistake is run again, in both versions, on parts of its input. A part is the example only if the teacher's version accepts it and the learner's makes the same mistake as in class. A try is dropped once it has taken the patience longer than the step did in class, or the teacher's version has written twice as much and 64 KiB more. No new try starts after 20 seconds for that learner, and if none worked the example is the whole input.
 - A note's line runs the learner's command as the class did: by /bin/sh, reading a pipe, and with the same memory limit.
 - A note has the last 4 KiB of the program's standard error. An understudy's is shown only if it fails.
-- A class can't be run twice at once.
+- A class can't be run twice at once. Nor does it start if the runner can't have about 14 open files for each step.

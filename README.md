@@ -27,7 +27,7 @@ Bruno's note shows the wrong record, and the one receipt that brings it about.
 | `class.json` | The steps in order, each with a `title`, a `learner`, their `command` and the teacher's `understudy`. See example/class.json |
 | `learners/NAME/` | Where that learner's command runs |
 | `teacher/` | Where the understudies run |
-| `notes/NAME/` | Replaced by each finished run, and readable only by you. Hand it to that learner |
+| `notes/NAME/` | Emptied and written again by each finished run, and readable only by you. Hand it to that learner |
 
 A command is a shell line, in any language, that reads records on standard input and writes records on standard output. A record is a line. Without RECEIPTS, the first step gets the runner's standard input.
 
@@ -35,7 +35,9 @@ A command is a shell line, in any language, that reads records on standard input
 - `--memory`, such as `500M`, limits each process of a learner's program. There's no limit without it.
 - The exit code is 0 if the budget was finished, with or without takeovers. It's 1 if a teacher's version failed, 2 if the class couldn't start, and 3 if the display or a note couldn't be written.
 
-This isn't a sandbox: the programs run with your rights. All records are kept in memory, and a million of them through six steps took about a second and 460 MB.
+To find a small example, both versions of a step with a mistake are run again after the display, on parts of its input. So a file that either one writes may end up with the results of just a part.
+
+This isn't a sandbox: the programs run with your rights. Nothing limits how much a teacher's version writes in class. All records are kept in memory, and a million of them through six steps took about a second and 460 MB.
 
 ## What's proved, and what's tested
 Proved for one step, given the records of its two programs in any order of arrival (src/relay.stet):
@@ -47,20 +49,23 @@ Proved for one step, given the records of its two programs in any order of arriv
 Proved for the whole chain, whatever its programs do (src/chain.stet, src/feed.stet):
 - Both programs of a step are given the receipts, or the records of the teacher's version of the step before, once each and in order. Their input is closed only after they've read the last. This stops at the pipe: the runner takes back what's unread and offers it again, and relies on one read emptying a pipe of up to 64 KiB.
 - A learner's clock stays at zero until the step before has handed on everything and their understudy has finished. It starts again when their program is seen to read a byte or write a record, and the takeover for a hang comes only once it has reached the patience. Measuring that time is only tested.
-- No way of ending a learner's program stops the run, and any unclean end of an understudy does.
+- No way of ending a learner's program stops the run, and any unclean end of an understudy does. Finding out how a program ended is only tested.
 - The display begins with all the records of the teacher's version of the last step.
 
 Also proved:
 - A stream is cut at every line feed, wherever its chunks end. No byte is lost, repeated or moved, except that a CR at the end of a line is dropped. Records are joined with one line feed after each.
-- A small example has really been run, and the learner's program got the same verdict on it as in class. Its right output is the teacher's from that run.
-- The runner prints nothing from the code that runs the programs or searches for examples.
+- A small example has really been run, and the learner's program got the same verdict on it as in class. If it missed a record in class, it misses one there. The right output is the teacher's from that run. That the cause is the same isn't proved.
+- The code that runs the programs or searches for examples prints nothing. Stet's runtime prints a line of its own if a program's folder is a link out of the class's.
 
 It's checked on every run that each understudy has finished, and each learner has been judged, before anything is shown.
 
 The rest is only tested, with simulated programs and with real ones:
-- that each program is joined to its own pipes, that all it writes there reaches the judging, and that the run comes to an end
+- that each program is started in its own role and joined to its own pipes, that all it writes there reaches the judging, and that the run comes to an end
 - that programs get their input whole if they read slowly, don't block or enlarge their pipe
 - reading the receipts, and when a last line with no line ending counts
-- containing floods of output, and leaving no process behind
+- containing a learner's floods of output, and leaving no process behind
+- that a class doesn't start if the runner has too few open files for it
 - keeping the programs away from the class's screen and keyboard
-- the printed table, the notes, their privacy, and that a small example is found
+- the printed table, including that each row is the right learner's
+- the notes, their privacy, and that a note's line runs the program as the class did
+- that the search for a small example finds one, and comes to an end

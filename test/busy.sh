@@ -2,14 +2,10 @@
 # Programs that have to share one processor.
 set -eu
 . "$(dirname "$0")/common.sh"
+. "$(dirname "$0")/processor.sh"
 
 echo manga > receipts
 
-# The python3 on the PATH may be a wrapper, which would add work of its own.
-python=$(python3 -c 'import sys; print(sys.executable)')
-
-# `$pin COMMAND...` runs the command on the processor that they all share.
-pin="taskset -c $("$python" -c 'import os; print(min(os.sched_getaffinity(0)))')"
 spin="$pin sh -c 'while :; do :; done'"
 
 # `$work SECONDS` needs that much of a processor's time.

@@ -9,6 +9,8 @@ import ./feed { Feed }
 import ./lines { Record }
 import ./process { Process }
 import ./relay { Ending, Relay }
+import ./scheduler
+import ./stopwatch { Stopwatch }
 
 // How often the programs' clocks and inputs are looked at. Nothing wakes the runner when a program
 // reads, so it looks again soon after any activity, and then ever less often.
@@ -20,6 +22,12 @@ const timer_resolution = 1ms
 
 // A hung understudy ends the run for everybody, so it gets this many times a learner's patience.
 const understudy_patience_factor = 10
+
+// So that the class ends, a learner gets no more than this many times the patience on the clock.
+const crowded_patience_factor = 10
+
+// How often the runner looks at what the learners' programs are doing, while their clocks run.
+const look_interval = 10ms
 
 // How far a learner's unfinished line may outgrow the right one before it's judged as it stands.
 const overrun_bytes = 64 << 10
@@ -54,6 +62,7 @@ type Chain {
   relays: List<Relay>,
   began: MonotonicTime,
   tick: Duration = shortest_tick,
+  next_look: MonotonicTime,
 }
   // Everybody is judged on correct input. What a program has read is a start of what the teacher's
   // version of the step before wrote, and it has seen the end only after all of that.
@@ -75,7 +84,7 @@ type Chain {
   }
   // Nobody's clock runs while they could be waiting for an earlier step, or for their understudy.
   claim every key, each in @processes {
-    if key.step < @relays.size and each.idle > 0s {
+    if key.step < @relays.size and each.idle.waited > 0s {
       (key.step == 0 or @relays[key.step - 1].is_output_complete())
         and (key.role is :teacher or @relays[key.step].has_all_expected)
     }
@@ -100,7 +109,7 @@ pub fn run(steps: [Step], receipts: [Record], limits: Limits) -> List<Turn> {
 
 // Runs one step by itself, on records that its understudy may never have been meant for. Returns
 // none if it can't be run, if the understudy fails, or once the step has cost more than
-// `allowance`.
+// `allowance`. Time that isn't held against the learner isn't held against the try either.
 pub fn rerun(step: Step, input: [Record], limits: Limits, allowance: Cost) -> Turn? {
   var chain = Chain.begin([step], input, limits) catch OutOfFiles(_) { return none }
   while not chain.running.is_empty() {
@@ -110,7 +119,8 @@ pub fn rerun(step: Step, input: [Record], limits: Limits, allowance: Cost) -> Tu
     }
 
     cost = chain.cost_of(0)
-    if cost.time > allowance.time or cost.bytes > allowance.bytes {
+    excused = chain.processes[Key { step: 0, role: :learner }].idle.excused()
+    if cost.time - excused > allowance.time or cost.bytes > allowance.bytes {
       chain.running.stop_all()
       return none
     }
@@ -131,6 +141,7 @@ fn Chain.begin(steps: [Step], receipts: [Record], limits: Limits) -> Chain {
     running: Children<Key>.new(max_queued_bytes: 0),
     relays: steps.map(_ => Relay.new()),
     began: Clock.monotonic(),
+    next_look: Clock.monotonic(),
   }
 
   // The understudies start first, in case a learner's program uses up the system's processes.
@@ -163,6 +174,7 @@ fn Chain.advance(edit self) {
     if @running.has(key) { @feed(key) }
   }
 
+  if Clock.monotonic() >= @next_look { @look_at_learners() }
   for key in @processes.keys() { @end_if_hung(key) }
   for step in 0..@relays.size { @restrain_learner(step) }
 }
@@ -192,14 +204,40 @@ fn Chain.restrain_learner(edit self, step: Size) {
 // Waits for the programs, and charges that time to the ones that are holding up their steps.
 fn Chain.wait(edit self) {
   began = Clock.monotonic()
-  tasks.limit_waits(if @tick < timer_resolution { 0s } else { @tick }, () => @running.wait())
-  @tick = min(@tick * 2, longest_tick)
+  var limit = if @tick < timer_resolution { 0s } else { @tick }
 
-  // Any more than a tick means that the runner itself was held up, as by Ctrl-Z.
-  waited = min(Clock.monotonic() - began, longest_tick)
-  for key in @processes.keys() {
-    if @is_holding_up(key) { @processes[key].idle += waited }
+  // A look has to come by the timer. One that followed a program's output would find it awake.
+  if @processes.any((key, _) => key.role is :learner and @is_holding_up(key)) {
+    limit = min(limit, max(@next_look - began, timer_resolution))
   }
+
+  tasks.limit_waits(limit, () => @running.wait())
+  @tick = min(@tick * 2, longest_tick)
+  @run_clocks(began)
+}
+
+fn Chain.run_clocks(edit self, since: MonotonicTime) {
+  // Any more than a tick means that the runner itself was held up, as by Ctrl-Z.
+  waited = min(Clock.monotonic() - since, longest_tick)
+  for key in @processes.keys() {
+    if @is_holding_up(key) { @processes[key].idle.run(waited) }
+  }
+}
+
+// Finds out whether the learners who are keeping the class waiting have had a processor.
+fn Chain.look_at_learners(edit self) {
+  began = Clock.monotonic()
+  for key in @processes.keys() {
+    edit idle = @processes[key].idle
+    if key.role is :learner and idle.waited > 0s and @running.child(key) is some(child) {
+      idle.look(scheduler.usage_of(Exec.pid(child)))
+    }
+  }
+
+  @run_clocks(began)
+
+  // However many processes there are, looking takes a tenth of the runner's time at most.
+  @next_look = began + max(look_interval, (Clock.monotonic() - began) * 10)
 }
 
 // A program may read all of its input before it writes, or keep its output in a buffer until then.
@@ -218,17 +256,22 @@ fn Chain.end_if_hung(edit self, key: Key) {
 
   // A program is called hung once its patience has run out, and never before.
   spec was_idle = (old @processes)[key].idle
-  claim if was_idle < @limits.patience { succeeds and identical(@relays, old @relays) }
-  claim if was_idle >= @limits.patience and key.role is :learner {
+  spec patience = (old @limits).patience
+  spec has_run_out =
+    was_idle.waited >= patience * 10 or (key.role is :learner and was_idle.counted >= patience)
+  claim if not has_run_out { succeeds and identical(@relays, old @relays) }
+  claim if has_run_out and key.role is :learner {
     succeeds and not @relays[key.step].is_listening()
   }
 
-  patience = match key.role {
-    :teacher => @limits.patience * understudy_patience_factor
-    :learner => @limits.patience
+  idle = @processes[key].idle
+  is_overdue = match key.role {
+    :teacher => idle.waited >= @limits.patience * understudy_patience_factor
+    :learner =>
+      idle.counted >= @limits.patience or idle.waited >= @limits.patience * crowded_patience_factor
   }
 
-  if @is_holding_up(key) and @processes[key].idle >= patience { @end(key, :hung) }
+  if @is_holding_up(key) and is_overdue { @end(key, :hung) }
 }
 
 fn Chain.is_input_complete(self, step: Size) -> Bool {
@@ -237,13 +280,13 @@ fn Chain.is_input_complete(self, step: Size) -> Bool {
 
 fn Chain.feed(edit self, key: Key) {
   // A program that takes any input has its clock started again.
-  claim if Feed.refill returned true { @processes[key].idle == 0s }
+  claim if Feed.refill returned true { @processes[key].idle.waited == 0s }
 
   is_complete = @is_input_complete(key.step)
   input = if key.step == 0 { @receipts } else { @relays[key.step - 1].output() }
   edit fed = @processes[key]
   if edit fed.input is some(feed) and feed.refill(input, is_complete) {
-    fed.idle = 0s
+    fed.idle = Stopwatch.new()
     @tick = shortest_tick
   }
 }
@@ -265,7 +308,7 @@ fn Chain.handle(edit self, event: children.Event<Key>) {
 }
 
 fn Chain.hear(edit self, key: Key, take record: Record) {
-  claim @processes[key].idle == 0s
+  claim @processes[key].idle.waited == 0s
 
   // A learner's record is never taken for the right answer, nor a teacher's credited to a learner.
   claim every step, relay in @relays {
@@ -279,7 +322,7 @@ fn Chain.hear(edit self, key: Key, take record: Record) {
     identical(relay, (old @relays)[key.step]) and heard == old record
   }
 
-  @processes[key].idle = 0s
+  @processes[key].idle = Stopwatch.new()
   match key.role {
     :teacher => @relays[key.step].teacher_wrote(record)
     :learner => @relays[key.step].learner_wrote(record)

@@ -1,9 +1,12 @@
 // These tests run a chain of scripted programs, in simulated time.
 import exec { FakeExec, FakeStreams, Script, ScriptStep, Scripts }
+import system { FakeDisk }
 import ./class { Program }
+import ./fake_proc
 import ./relay { Verdict }
 
 with Exec, Scripts = FakeExec.new(), Net = FakeStreams.new()
+with Fs, Disk, FileInfo, FileControl = FakeDisk.new()
 
 const hang = ScriptStep.sleep(24h)
 const limits = Limits { patience: 3s }
@@ -65,6 +68,25 @@ test "a learner has the whole of the patience, however long the steps before too
   ]
 
   expect judged(steps) == [(1, :flawless), outcome]
+}
+
+test "a learner who gets no processor has ten times the patience, at each stretch" {
+  fake_proc.starve_children()
+  (pause, outcome) = each((29s, (2, Verdict.flawless)), (31s, (1, hung)))
+  slow: List<ScriptStep> = [:sleep(29s), :stdout("a\n"), :sleep(pause), :stdout("b\n")]
+  expect judged([step_of("Ana", slow, [:stdout("a\nb\n")])]) == [outcome]
+}
+
+test "a teacher's version has ten times the patience, with a processor or without" {
+  if each(true, false) { fake_proc.starve_children() }
+  expect judged([step_of("Ana", [], [:sleep(29s)])]) == [(0, :flawless)]
+  expect judged([step_of("Bia", [], [:sleep(31s)])]) fails UnderstudyFailed { ending: :hung, .. }
+}
+
+test "a try isn't dropped for the time that its learner waited for a processor" {
+  fake_proc.starve_children()
+  step = step_of("Ana", [hang], [:stdout("a\n")])
+  expect rerun(step, [], limits, Cost { time: 6s, bytes: 9 })?.relay.verdict == hung
 }
 
 test "error messages and pieces of a line don't put off a takeover" {

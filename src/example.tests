@@ -1,7 +1,9 @@
 import exec { FakeExec, FakeStreams, Script, ScriptStep, Scripts }
+import system { FakeDisk }
 import ./class { Program }
 
 with Exec, Scripts = FakeExec.new(), Net = FakeStreams.new()
+with Fs, Disk, FileInfo, FileControl = FakeDisk.new()
 
 type Index = Int where 0 <= it < 50
 

@@ -4,6 +4,7 @@ import ./class { Program }
 import ./feed { Feed }
 import ./lines { Record, Splitter }
 import ./relay { Ending }
+import ./stopwatch { Stopwatch }
 
 // Enough for a traceback, however much the program prints before it.
 const kept_error_bytes = 4096
@@ -21,7 +22,7 @@ pub data Process {
   // The end of what it has written to standard error.
   errors: List<u8> = [],
   // How long it has kept the class waiting, since it last took input or wrote a record.
-  idle: Duration = 0s,
+  idle: Stopwatch = Stopwatch.new(),
   ended: MonotonicTime? = none,
 }
 

@@ -30,3 +30,10 @@ add_step bia "for _ in 1 2 3 4 5 6 7 8; do $spin & done; wait" cat
 run_class 0 receipts --patience 300ms
 expect_credit ana 0 1
 expect_credit bia 0 1
+
+# With a twentieth of the processor, this one reaches the limit on the clock before it's done.
+new_class
+add_step ana "cat > seen; $pin $work 0.15; cat seen" cat
+for n in $(seq 19); do add_step "learner$n" "$crowd" cat; done
+run_class 0 receipts --patience 200ms
+expect_credit ana 0 1

@@ -6,14 +6,6 @@ set -eu
 
 echo manga > receipts
 
-# This keeps the processor busy until its input comes, and is then right.
-cat > crowd.py <<'END'
-import select, sys
-while not select.select([0], [], [], 0)[0]: pass
-sys.stdout.write(sys.stdin.read())
-END
-crowd="$pin $python -S $PWD/crowd.py"
-
 # `$spend WAY SECONDS` would take that long on a processor of its own.
 spend="$pin $python -S $PWD/spend.py"
 cat > spend.py <<'END'

@@ -159,6 +159,9 @@ fn Chain.start(edit self, key: Key, program: class.Program) {
   // No other failure to start stops the run here, since it may be a learner's doing.
   claim every process.start(_, _) returned outcome { fails == (outcome.1 is :failed(:too_many)) }
 
+  // No learner's program runs without a limit on its memory, and no teacher's version with one.
+  claim before process.start(_, limit) { (limit is none) == (key.role is :teacher) }
+
   memory = if key.role is :learner { @limits.memory } else { none }
   (fresh, started) = process.start(program, memory)
   if started is :failed(:too_many) { fail OutOfFiles {} }

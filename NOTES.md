@@ -6,7 +6,6 @@ SPEC.md is a short brief. These are the guesses that the owner may want to chang
 - **What is a record, and when is it right?** Here it's one line, and it's right if it's the same, byte for byte, as the teacher's line at the same position. So `12.5` for `12.50` is wrong, and so are the right records in another order.
 - **When does a step hang?** Here it's when it has all of its input, the teacher's version has finished, and it has neither taken input nor written a right record for 3 seconds (`--patience`). So a program that reads everything at once, as Python does with a small input, and then works in silence for longer is called hung.
 - **Should a record count once it's printed, though it's still in the program's buffer?** Here it doesn't, and only Python is told not to buffer. A Perl program that hung on record 8 was credited with 0, and told that it hung before record 1. The alternative is to give each program a private terminal for its output, on which some would add colours.
-- **Should memory be limited by default?** Here a learner's program that loops while adding to a list takes gigabytes unless there's `--memory`. A teacher's version that writes for ever in class has no limit at all, and `yes` used up 24 GB in half a minute. Any default would also refuse some large class.
 - **May the search for an example change a program's files?** Here it runs in the same folders as the class, so a teacher's `tee saved` was left holding one record. The alternative is to run in a copy, which breaks a command that uses `../`.
 - **When is a hang or crash on a part the same mistake?** Here it has to end in the same way, with records missing in both runs or in neither. A step that writes only a total may so get an example on which it hangs for another reason. The alternative, to ask for the same missing record, leaves such a step no small example.
 - **Should a run keep other files in `notes/NAME/`?** Here it deletes them without warning, even the teacher's own. The alternative is to replace only the five files that it writes.

@@ -30,7 +30,7 @@ pub fn note(step: Step, turn: Turn, limits: Limits, example: Example? = none) ->
 
 // Runs the learner's command as the class did, whichever shell it's typed into.
 fn shell_line(step: Step, limits: Limits) -> Text {
-  limit = if limits.memory is some(bytes) { "ulimit -d {bytes / 1024}; " } else { "" }
+  limit = "ulimit -d {limits.memory / 1024}; "
   "/bin/sh -c {shlex.quote(limit + step.program.command)}"
 }
 

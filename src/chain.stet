@@ -33,7 +33,7 @@ const look_interval = 10ms
 const overrun_bytes = 64 << 10
 
 // `memory` is in bytes, and applies to the learners' programs.
-pub data Limits { patience: Duration, memory: Int? = none } where patience > 0s
+pub data Limits { patience: Duration, memory: Int } where patience > 0s
 
 type Role = teacher | learner
 
@@ -162,7 +162,7 @@ fn Chain.start(edit self, key: Key, program: class.Program) {
   // No learner's program runs without a limit on its memory, and no teacher's version with one.
   claim before process.start(_, limit) { (limit is none) == (key.role is :teacher) }
 
-  memory = if key.role is :learner { @limits.memory } else { none }
+  memory: Int? = if key.role is :learner { @limits.memory } else { none }
   (fresh, started) = process.start(program, memory)
   if started is :failed(:too_many) { fail OutOfFiles {} }
   @processes[key] = fresh

@@ -9,7 +9,7 @@ with Exec, Scripts = FakeExec.new(), Net = FakeStreams.new()
 with Fs, Disk, FileInfo, FileControl = FakeDisk.new()
 
 const hang = ScriptStep.sleep(24h)
-const limits = Limits { patience: 3s }
+const limits = Limits { patience: 3s, memory: 1 << 30 }
 
 fn scripted(command: Str, steps: [ScriptStep], code: Int = 0) -> Program {
   Exec.register("/bin/sh", Script { steps: copy steps, code }, [command])

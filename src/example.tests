@@ -58,7 +58,7 @@ fn search(learner: Script, teacher: Script, teacher_in_class: Script = right) ->
   }
 
   input = List.filled_by(16, at => "{at}".into_bytes())
-  limits = Limits { patience: 3s }
+  limits = Limits { patience: 3s, memory: 1 << 30 }
   find(step, input, chain.run([step], input, limits)[0], limits)
 }
 

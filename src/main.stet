@@ -19,7 +19,7 @@ data Options {
   class: cli.File,          // the folder that has class.json, teacher/ and learners/
   receipts: cli.File?,      // the first step's input, if it isn't standard input
   patience: Patience = 3s,  // how long a learner's program may keep the class waiting
-  memory: Memory?,          // the most that a learner's program may allocate, such as 500M
+  memory: Memory = "1G",    // the most that a learner's program may allocate, such as 500M
 }
 
 type Patience = Duration where it > 0s, "must be more than 0s"
@@ -34,10 +34,7 @@ Options is cli.Cli {
 }
 
 fn Options.limits(self) -> chain.Limits {
-  chain.Limits {
-    patience: @patience,
-    memory: if @memory is some(size) { bytes_of(size) } else { none },
-  }
+  chain.Limits { patience: @patience, memory: bytes_of(@memory) else panic("a Memory is a size") }
 }
 
 table Failure       | exit_code: u8 {

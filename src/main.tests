@@ -127,7 +127,7 @@ test "each learner's note is about their own program, and is replaced by the nex
       Its input is in input.txt, and the right output is in expected.txt. To try it again, copy them
       to your folder and run:
 
-        cat input.txt | /bin/sh -c bia
+        cat input.txt | /bin/sh -c 'ulimit -d 1048576; bia'
 
       """
 

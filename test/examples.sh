@@ -31,7 +31,7 @@ expect_example drops_last 200
 expect_example crashes price 150
 expect_example doubles price 30
 [ "$(cat class/notes/doubles/example-expected.txt)" = 30 ] || fail "the example's answer is wrong"
-expect_text class/notes/doubles/note.txt "cat example-input.txt | /bin/sh -c '. ./step.sh'"
+expect_text class/notes/doubles/note.txt "cat example-input.txt | /bin/sh -c 'ulimit -d 1048576; . ./step.sh'"
 
 # A learner who does as their note says sees the mistake, where the teacher's version makes none.
 for learner in wrong drops_last crashes doubles; do

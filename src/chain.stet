@@ -295,6 +295,14 @@ fn Chain.feed(edit self, key: Key) {
 }
 
 fn Chain.handle(edit self, event: children.Event<Key>) {
+  // Output stops the run just when it takes a teacher's version past 5,000,000 records or 200 MiB.
+  claim if event is :output(key, chunk) {
+    bytes = (old @processes)[key].output_bytes + chunk.size
+    records = @relays[key.step].expected.size + min(@processes[key].output.unfinished.size, 1)
+    @processes[key].output_bytes == bytes
+      and fails == (key.role is :teacher and (records > 5_000_000 or bytes > 200 * 1024 * 1024))
+  }
+
   @tick = shortest_tick
   match event {
     :output(key, chunk) => {

@@ -33,6 +33,7 @@ A command is a shell line, in any language, that reads records on standard input
 
 - `--patience` (3s) is how long a learner's program may go without taking input or writing a record. Its clock starts only once the earlier steps and its own understudy have finished. Working, sleeping and being blocked all count, and waiting for a processor doesn't. But a program is hung anyway once it has kept the class waiting for ten times the patience at a stretch, on the clock. An understudy gets ten times the patience, on the clock.
 - `--memory` (1G) limits each process of a learner's program, as `ulimit -d` does. You can give more or less, such as `2G` or `500M`.
+- A teacher's version fails as soon as its output in one step passes 5,000,000 records or 200 MiB, counting line endings and an unfinished line. Exactly that much is allowed.
 - The exit code is 0 if the budget was finished, with or without takeovers. It's 1 if a teacher's version failed, 2 if the class couldn't start, and 3 if the display or a note couldn't be written.
 
 Waits for a processor are estimated from /proc, by a look at all of a program's processes and threads every 10 ms, or less often if there are many. The measuring has these limits:
@@ -43,7 +44,7 @@ Waits for a processor are estimated from /proc, by a look at all of a program's 
 
 To find a small example, both versions of a step with a mistake are run again after the display, on parts of its input. So a file that either one writes may end up with the results of just a part.
 
-This isn't a sandbox: the programs run with your rights. Nothing limits how much a teacher's version writes in class. All records are kept in memory, and a million of them through six steps took about a second and 460 MB.
+This isn't a sandbox: the programs run with your rights. All records are kept in memory, and a million of them through six steps took about a second and 460 MB.
 
 ## What's proved, and what's tested
 Proved for one step, given the records of its two programs in any order of arrival (src/relay.stet):
@@ -57,6 +58,7 @@ Proved for the whole chain, whatever its programs do (src/chain.stet, src/feed.s
 - A learner's clock stays at zero until the step before has handed on everything and their understudy has finished. It starts again when their program is seen to read a byte or write a record, and the takeover for a hang comes only once the time counted has reached the patience, or the time on the clock ten times that. When a look finds the program wanting a processor, no more is counted than the processor time that it got (src/stopwatch.stet). Measuring the time, and reading /proc, are only tested.
 - Each learner's program is started with a limit on its memory. Its size, and that Linux keeps to it, are only tested.
 - No way of ending a learner's program stops the run, and any unclean end of an understudy does. Finding out how a program ended is only tested.
+- Output stops the run just when it takes a teacher's version past one of its two limits.
 - The display begins with all the records of the teacher's version of the last step.
 
 Also proved:

@@ -32,6 +32,10 @@ const look_interval = 10ms
 // How far a learner's unfinished line may outgrow the right one before it's judged as it stands.
 const overrun_bytes = 64 << 10
 
+// The most that an understudy may write, since the runner keeps all of it in memory.
+const max_understudy_records = 5_000_000
+const max_understudy_bytes = 200 << 20
+
 // `memory` is in bytes, and applies to the learners' programs.
 pub data Limits { patience: Duration, memory: Int } where patience > 0s
 
@@ -308,6 +312,7 @@ fn Chain.handle(edit self, event: children.Event<Key>) {
     :output(key, chunk) => {
       @processes[key].output_bytes += chunk.size
       for record in take @processes[key].output.add(chunk) { @hear(key, record) }
+      if key.role is :teacher and @has_written_too_much(key) { @end(key, :wrote_too_much) }
     }
     :error(key, chunk) => @processes[key].add_errors(chunk)
     :writable(_) => panic("input goes through each program's Feed")
@@ -316,6 +321,13 @@ fn Chain.handle(edit self, event: children.Event<Key>) {
       @end(key, process.ending_of(result))
     }
   }
+}
+
+// A line that has been begun counts as a record.
+fn Chain.has_written_too_much(self, teacher: Key) -> Bool {
+  writer = @processes[teacher]
+  records = @relays[teacher.step].expected.size + min(writer.output.unfinished.size, 1)
+  records > max_understudy_records or writer.output_bytes > max_understudy_bytes
 }
 
 fn Chain.hear(edit self, key: Key, take record: Record) {

@@ -3,7 +3,13 @@
 import ./lines { Record }
 
 // How a program came to an end.
-pub type Ending = exited(Int) | killed(Int) | hung | left_running | not_started(Text)
+pub type Ending =
+  | exited(Int)
+  | killed(Int)
+  | hung
+  | left_running
+  | wrote_too_much
+  | not_started(Text)
 
 // Finishes a sentence whose subject is the program.
 pub fn Ending.describe(self) -> Text {
@@ -13,6 +19,7 @@ pub fn Ending.describe(self) -> Text {
     :killed(signal) => "was killed by signal {signal}"
     :hung => "hung"
     :left_running => "ended while a process that it had started was still running"
+    :wrote_too_much => "wrote too much"
     :not_started(reason) => "couldn't be started in its folder ({reason})"
   }
 }

@@ -34,3 +34,5 @@ lines='yes "$(printf "%1022s\r" x)" | head -n 204800'
 expect_allowed "$lines" 'wc -l' 204800
 expect_refused "$lines; printf y"
 expect_refused 'head -c 209715201 /dev/zero'
+
+expect_refused yes

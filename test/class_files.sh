@@ -12,3 +12,68 @@ run_class 0 receipts
 expect_credit ana 6 4
 cmp receipts class/teacher/saved
 echo 7 | cmp - class/notes/ana/example-input.txt
+
+# The class is a few folders down, and has each kind of thing that a program could reach.
+mkdir -p school/night shared
+echo s/7/x/ > shared/slip.sed
+ln -s "$PWD/school" alias
+top=$PWD
+cd school/night
+ln -s class current
+
+# furnish ON_A_PART gives both programs something to do only when they're tried on a part.
+furnish() {
+  new_class
+  on_a_part="text=\$(cat); [ \$(echo \"\$text\" | wc -l) = 10 ] || { $1; }"
+  add_step ana "cd ../../teacher; $on_a_part; echo \"\$text\" | ./slip" "$on_a_part; echo \"\$text\""
+  printf '#!/bin/sh\nsed -f ../../../../shared/slip.sed | sed -f outside | sed -f ../notes/mine\n' \
+    > class/teacher/slip
+  chmod +x class/teacher/slip
+  mkdir -m 700 class/notes class/kept
+  echo s/7/x/ > class/notes/mine
+  echo 'food 12' > class/kept/budget
+  mkfifo class/kept/pipe
+  ln class/kept/budget class/teacher/hard
+  ln -s ../kept/budget class/teacher/relative
+  ln -s "$PWD/class/kept/budget" class/teacher/absolute
+  ln -s "$top/alias/night/class/kept" class/teacher/aliased
+  ln -s "$PWD/class/kept/new" class/teacher/dangling
+  ln -s "$top" class/teacher/above
+  ln -s "$top/shared/slip.sed" class/teacher/outside
+  describe_class > before
+}
+
+describe_class() {
+  find class -mindepth 1 -path class/notes -prune -o -printf '%p %y %m %T@ %l\n' \
+    -type f -exec cksum {} \;
+}
+
+expect_unchanged() { describe_class | diff before - || fail "the search changed the class by: $1"; }
+
+for harm in 'echo > new' 'echo >> ../kept/budget' 'echo > ../learners/ana/new' 'rm -rf ../kept' \
+  'chmod 777 ../kept' 'touch ../class.json' 'echo > hard' 'echo > relative' 'echo > absolute' \
+  'echo > aliased/budget' 'echo > dangling' 'echo > above/school/night/class/kept/budget' \
+  'echo > ../../class/kept/budget' 'echo > ../../current/kept/budget' 'echo > "$PWD/new"' \
+  'echo > ../../../../alias/night/class/kept/budget' 'echo > ../notes/../kept/budget'; do
+  furnish "$harm"
+  run_class 0 "$top/receipts"
+  expect_unchanged "$harm"
+  echo 7 | cmp - class/notes/ana/example-input.txt || fail "no small example was found after: $harm"
+  [ "$(ls -A class/notes | xargs)" = 'ana mine' ] || fail "the search left files after: $harm"
+  [ ! -s err ] || fail "the class saw: $(cat err)"
+done
+
+for signal in TERM KILL; do
+  rm -f "$top/searching"
+  furnish "echo > ../kept/budget; echo \$\$ > $top/searching; sleep 100"
+  "$PROGRAM" class "$top/receipts" --patience 1m > out &
+  runner=$!
+  eventually test -s "$top/searching"
+  kill -"$signal" "$runner"
+  wait "$runner" 2> /dev/null && fail "a run that got SIG$signal claimed success"
+  eventually is_gone "$top/searching"
+  expect_unchanged "SIG$signal"
+  expect_text class/notes/ana/note.txt 'Its input is in input.txt'
+  [ "$signal" = KILL ] || [ "$(ls -A class/notes | xargs)" = 'ana mine' ] ||
+    fail "SIG$signal left files behind"
+done

@@ -3,7 +3,7 @@
 Joins beginners' small programs into one pipeline, on Linux. The teacher's version of each step runs beside the learner's on the same input, and takes over at the first record where the learner's is wrong, crashes or hangs. The class sees a finished budget, and each learner gets a private example to fix.
 
 ## Try it
-The runner needs `setsid`, from util-linux or BusyBox, and the sample class needs `python3`. Bruno's program loses a centavo, and Célia's loops forever.
+The runner needs `setsid`, from util-linux or BusyBox, and GNU `find` if examples are to be found for programs that use files outside the class's folder. The sample class needs `python3`. Bruno's program loses a centavo, and Célia's loops forever.
 
     stet release -o out/understudy
     out/understudy example example/receipts.txt
@@ -42,7 +42,10 @@ Waits for a processor are estimated from /proc, by a look at all of a program's 
 - Waiting for memory or a disk is being blocked, even if a classmate's program is the cause.
 - If Linux has no /proc/PID/task/PID/children, or hides it, all of the time counts.
 
-To find a small example, both versions of a step with a mistake are run again after the display, on parts of its input. So a file that either one writes may end up with the results of just a part.
+To find a small example, both versions of a step with a mistake are run again after the display, on parts of its input. They run in a copy of the class's folder, so its own files stay as the class left them, even if the search is interrupted. In the copy, `../` and links work as they did in class, except that the folders in `notes/` are empty.
+- Files outside the class's folder, or named by an absolute path, aren't protected. Nor is one that's reached from inside some other folder, as by `../../lib/../night/saved`.
+- Each learner's search has its own copy, in `notes/tmp-…~`. If that can't be made, as on a full disk, the example is the whole input.
+- The copy is removed afterward, also at Ctrl-C. If the runner is killed outright, remove it yourself. It has links to the folders around the class's, which `rm -r` doesn't follow.
 
 This isn't a sandbox: the programs run with your rights. All records are kept in memory, and a million of them through six steps took about a second and 460 MB.
 
@@ -64,7 +67,7 @@ Proved for the whole chain, whatever its programs do (src/chain.stet, src/feed.s
 Also proved:
 - A stream is cut at every line feed, wherever its chunks end. No byte is lost, repeated or moved, except that a CR at the end of a line is dropped. Records are joined with one line feed after each.
 - A small example has really been run, and the learner's program got the same verdict on it as in class. If it missed a record in class, it misses one there. The right output is the teacher's from that run. That the cause is the same isn't proved.
-- The code that runs the programs or searches for examples prints nothing. Stet's runtime prints a line of its own if a program's folder is a link out of the class's.
+- The code that runs the programs or searches for examples prints nothing. Stet prints a line of its own if a program's folder is a link out of the class's, or a copy of the class can't be removed.
 
 It's checked on every run that each understudy has finished, and each learner has been judged, before anything is shown.
 
@@ -78,3 +81,4 @@ The rest is only tested, with simulated programs and with real ones:
 - the printed table, including that each row is the right learner's
 - the notes, their privacy, and that a note's line runs the program as the class did
 - that the search for a small example finds one, and comes to an end
+- that the search runs in a true copy of the class's folder, and leaves the real one alone

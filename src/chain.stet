@@ -112,8 +112,8 @@ pub fn run(steps: [Step], receipts: [Record], limits: Limits) -> List<Turn> {
 }
 
 // Runs one step by itself, on records that its understudy may never have been meant for. Returns
-// none if it can't be run, if the understudy fails, or once the step has cost more than
-// `allowance`. Time that isn't held against the learner isn't held against the try either.
+// none if it can't be run, if the understudy fails, if the task is canceled, or once the step has
+// cost more than `allowance`. Time that isn't held against the learner isn't held against that.
 pub fn rerun(step: Step, input: [Record], limits: Limits, allowance: Cost) -> Turn? {
   var chain = Chain.begin([step], input, limits) catch OutOfFiles(_) { return none }
   while not chain.running.is_empty() {
@@ -124,7 +124,7 @@ pub fn rerun(step: Step, input: [Record], limits: Limits, allowance: Cost) -> Tu
 
     cost = chain.cost_of(0)
     excused = chain.processes[Key { step: 0, role: :learner }].idle.excused()
-    if cost.time - excused > allowance.time or cost.bytes > allowance.bytes {
+    if cost.time - excused > allowance.time or cost.bytes > allowance.bytes or tasks.is_canceled() {
       chain.running.stop_all()
       return none
     }

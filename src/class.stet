@@ -29,17 +29,25 @@ fn has_distinct_learners(entries: [Entry]) -> Bool {
   Set.of(entries.map(entry => unicode.name_key(entry.learner))).size == entries.size
 }
 
+pub fn load(folder: Path) -> List<Step> {
+  settings.json_file<Roster>("{folder}/class.json").steps.map(entry => entry.step_in(folder))
+}
+
+// The same step, in another folder that's laid out as a class's.
+pub fn Step.in_class(self, folder: Path) -> Step {
+  (command, understudy) = (@program.command, @understudy.command)
+  Entry { title: @title, learner: @learner, command, understudy }.step_in(folder)
+}
+
 // Each learner works in a folder of their own, so that a file which their program writes can't
 // disturb the understudy beside it.
-pub fn load(folder: Path) -> List<Step> {
-  settings.json_file<Roster>("{folder}/class.json").steps.map(entry => {
-    learners_folder: Path = "{folder}/learners/{entry.learner}"
-    Step {
-      title: entry.title,
-      learner: entry.learner,
-      // The teacher chose the name, and means to run the code that's there.
-      program: Program { command: entry.command, folder: learners_folder.any_links() },
-      understudy: Program { command: entry.understudy, folder: "{folder}/teacher" },
-    }
-  })
+fn Entry.step_in(self, folder: Path) -> Step {
+  learners_folder: Path = "{folder}/learners/{@learner}"
+  Step {
+    title: @title,
+    learner: @learner,
+    // The teacher chose the name, and means to run the code that's there.
+    program: Program { command: @command, folder: learners_folder.any_links() },
+    understudy: Program { command: @understudy, folder: "{folder}/teacher" },
+  }
 }

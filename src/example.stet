@@ -1,8 +1,9 @@
 // Looks for a few records on which a learner's program makes the mistake that it made in class.
-// These runs come after the class's, and change nobody's credit.
+// These runs come after the class's, and change nobody's credit, nor any of the class's files.
+import tasks
 import ./chain { Cost, Limits, Turn }
-import ./class { Step }
 import ./lines { Record }
+import ./scratch { Scratch }
 
 // After this long, the search settles for the smallest example that it has.
 const search_time = 20s
@@ -12,13 +13,17 @@ const spare_bytes = 64 << 10
 
 pub data Example { input: List<Record>, expected: List<Record> }
 
-// Returns none if there's no mistake, or if it wasn't seen on anything less than the whole input.
-pub fn find(step: Step, input: [Record], in_class: Turn, limits: Limits) -> Example? {
+pub fn is_worth_seeking(input: [Record], in_class: Turn) -> Bool {
+  input.size > 1 and in_class.relay.verdict is not :flawless | :mistaken(:stopped(:not_started(_)))
+}
+
+// Returns none if the mistake wasn't seen on anything less than the whole input.
+pub fn find(scratch: Scratch, input: [Record], in_class: Turn, limits: Limits) -> Example? {
   // An example has really been run, and got the same verdict as in class. If the learner's program
   // missed a record in class then it misses one there, and not otherwise.
   claim if result is some(small) {
     any chain.rerun(tried, records, _, _) returned outcome {
-      identical(tried, step)
+      identical(tried, scratch.step)
         and records == small.input
         and outcome is some(turn)
         and turn.relay.verdict == in_class.relay.verdict
@@ -28,11 +33,12 @@ pub fn find(step: Step, input: [Record], in_class: Turn, limits: Limits) -> Exam
     }
   }
 
+  claim before chain.rerun(tried, _, _, _) { identical(tried, scratch.step) }
   claim if result is not none { in_class.relay.verdict is :mistaken(_) }
   claim never uses Stdout
   claim never uses Log
 
-  if in_class.relay.verdict is :flawless | :mistaken(:stopped(:not_started(_))) { return none }
+  if not is_worth_seeking(input, in_class) { return none }
   deadline = Clock.monotonic() + search_time
 
   // A version that's right on the whole input may never end on a part, as when it reads up to a
@@ -44,11 +50,11 @@ pub fn find(step: Step, input: [Record], in_class: Turn, limits: Limits) -> Exam
 
   var smallest: Example? = none
   shrink(input, in_class.relay.credited, candidate => {
-    if Clock.monotonic() >= deadline { return :give_up }
+    if Clock.monotonic() >= deadline or tasks.is_canceled() { return :give_up }
 
     // If the teacher's version refuses these records, they aren't a correct input.
-    turn = chain.rerun(step, candidate, limits, allowance) else return :reject
-    if not is_same_mistake(turn, in_class) { return :reject }
+    turn = chain.rerun(scratch.step, candidate, limits, allowance) else return :reject
+    if not is_same_mistake(turn, in_class, scratch.root) { return :reject }
     smallest = Example { input: copy candidate, expected: turn.relay.expected }
     :accept
   })
@@ -57,13 +63,14 @@ pub fn find(step: Step, input: [Record], in_class: Turn, limits: Limits) -> Exam
 }
 
 // Any failure won't do. Leaving out records, such as a heading, can break a program in ways that
-// the real input never would.
-fn is_same_mistake(one: Turn, other: Turn) -> Bool {
+// the real input never would. The full paths in the messages of `one` begin with `root`.
+fn is_same_mistake(one: Turn, other: Turn, root: Str) -> Bool {
   if (one.relay.next_expected() is none) != (other.relay.next_expected() is none) { return false }
   one.relay.verdict == other.relay.verdict and match one.relay.verdict {
     :mistaken(:wrong(_)) | :mistaken(:stopped(:exited(0))) =>
       one.relay.next_expected() == other.relay.next_expected()
-    :mistaken(:stopped(:exited(_))) => last_message(one.errors) == last_message(other.errors)
+    :mistaken(:stopped(:exited(_))) =>
+      last_message(one.errors.replace(root, "")) == last_message(other.errors)
     else => true
   }
 }

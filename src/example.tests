@@ -1,9 +1,11 @@
 import exec { FakeExec, FakeStreams, Script, ScriptStep, Scripts }
+import io
 import system { FakeDisk }
-import ./class { Program }
+import unix { FakeProcess }
+import ./class { Program, Step }
 
 with Exec, Scripts = FakeExec.new(), Net = FakeStreams.new()
-with Fs, Disk, FileInfo, FileControl = FakeDisk.new()
+with Fs, Disk, FileInfo, FileControl = FakeDisk.new(), Process = FakeProcess.new()
 
 type Index = Int where 0 <= it < 50
 
@@ -59,7 +61,10 @@ fn search(learner: Script, teacher: Script, teacher_in_class: Script = right) ->
 
   input = List.filled_by(16, at => "{at}".into_bytes())
   limits = Limits { patience: 3s, memory: 1 << 30 }
-  find(step, input, chain.run([step], input, limits)[0], limits)
+  in_class = chain.run([step], input, limits)[0]
+  Exec.register("find", Script {})
+  io.make_folders("night/notes")
+  scratch.with_copy("night", step, copied => find(copied, input, in_class, limits))
 }
 
 test "a part that shows the same mistake is the example" {

@@ -4,6 +4,7 @@
 import cli
 import io
 import settings
+import sockets
 import system
 import tasks
 import unix
@@ -13,6 +14,7 @@ import ./display { Credit }
 import ./example
 import ./lines { Record }
 import ./notes
+import ./scratch
 
 // Runs a class's programs as one pipeline, with the teacher's versions as understudies.
 data Options {
@@ -96,6 +98,7 @@ fn save_notes(
 
 // Searches for several learners' examples at once, and returns whether those found were all saved.
 fn add_examples(
+  class_folder: Path,
   folder: Path,
   steps: [Step],
   receipts: [Record],
@@ -104,7 +107,17 @@ fn add_examples(
 ) -> Bool {
   are_saved = tasks.map_index(steps.size, max_tasks: Process.cpu_count(), at => {
     input = chain.input_of_step(at, receipts, turns)
-    small = example.find(steps[at], input, turns[at], limits) else return true
+    if not example.is_worth_seeking(input, turns[at]) { return true }
+
+    // Without a copy to run in, the note keeps the whole input as its example.
+    found = scratch.with_copy(class_folder, steps[at], copied => {
+      example.find(copied, input, turns[at], limits)
+    }) catch _ {
+      none
+    }
+
+    small = found else return true
+    if tasks.is_canceled() { return true }
     notes.add_example(folder, steps[at], turns[at], limits, small) catch e {
       _ = report(:output_lost, "{steps[at].learner}'s example wasn't saved: {e}")
       return false
@@ -150,6 +163,12 @@ fn main() -> u8 {
   }
 
   tell("\nPreparing the learners' notes in {notes_folder.display()} ...")
-  are_examples_saved = add_examples(notes_folder, steps, receipts, turns, limits)
+
+  // The signal is put off until the copies of the class have been removed.
+  (are_examples_saved, received) = sockets.until_signal([:int, :term, :hup], 5s, () => {
+    add_examples(options.class.path(), notes_folder, steps, receipts, turns, limits)
+  })
+
+  if received is some(signal) { Signals.exit_with_signal(signal) }
   if are_notes_saved and are_examples_saved { 0 } else { Failure.output_lost.exit_code }
 }

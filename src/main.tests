@@ -1,6 +1,8 @@
 // These tests run the real main on a simulated machine, where each program follows a script.
 import exec { Script, ScriptStep }
-import server/scenarios { CommandResult, read_file, run_command, start_command, wait, write_file }
+import server/scenarios {
+  main_host, CommandResult, read_file, run_command, start_command, wait, write_file,
+}
 
 with scenarios
 
@@ -28,7 +30,10 @@ fn input_of(command: Str) -> Text {
 
 fn with_class(scene: fn()) {
   files: [(Str, [u8])] = [("night/class.json", class_json), ("receipts", receipts)]
-  scenarios.run(main, autostart: false, files: files, scene)
+  scenarios.run(main, autostart: false, files: files, () => {
+    Exec.register("find", Script {})
+    scene()
+  })
 }
 
 fn answer_as_teacher() {
@@ -147,6 +152,21 @@ test "a note that can't be saved costs nobody else theirs, nor the class its bud
     expect result.exit_code == 3 and result.stdout == display_for(3)
     expect result.stderr.contains("Ana's note wasn't saved")
     expect read_file("night/notes/Bia/note.txt") is not none
+  })
+}
+
+test "if there's no room for a copy of the class, nothing is run again and the example is the whole" {
+  with_class(() => {
+    answer_as_teacher()
+    answer("ana", "x\n")
+    answer("bia", budget)
+    write_file("night/photo", "x".repeat(200_000))
+    has_room = each(true, false)
+    if not has_room { main_host().edit_disk(disk => disk.free_bytes = 100_000) }
+    expect run_command("night receipts") == CommandResult { stdout: display_for(0) }
+    expect (Exec.calls.count(words => words.has("tidy")) > 1) == has_room
+    expect (read_file("night/notes/Ana/example-input.txt") is not none) == has_room
+    expect read_file("night/notes/Ana/input.txt") == receipts
   })
 }
 

@@ -13,6 +13,18 @@ expect_credit ana 6 4
 cmp receipts class/teacher/saved
 echo 7 | cmp - class/notes/ana/example-input.txt
 
+# A crash is the same one, though its message names a file in the copy. Bia's folder is a link.
+new_class
+add_step ana 'grep -q 7 && cat "$(pwd -P)/lost"' cat
+add_step bia 'tee seen | sed s/7/x/' cat
+mv class/learners/bia class/moved
+ln -s "$PWD/class/moved" class/learners/bia
+run_class 0 receipts
+expect_credit bia 6 4
+cmp receipts class/moved/seen
+echo 7 | cmp - class/notes/bia/example-input.txt
+echo 7 | cmp - class/notes/ana/example-input.txt
+
 # The class is a few folders down, and has each kind of thing that a program could reach.
 mkdir -p school/night shared
 echo s/7/x/ > shared/slip.sed

@@ -24,6 +24,6 @@ done
 # A flood is stopped long before it can fill the runner's memory, whether or not it has lines.
 for flood in yes 'cat /dev/zero'; do
   expect_example_despite "tee seen | sed /END/d
-    grep -q END seen || { $flood | head -c 2000000 && touch flooded; }"
-  [ ! -e class/teacher/flooded ] || fail "the runner took all that $flood wrote"
+    grep -q END seen || { $flood | head -c 2000000 && touch $PWD/flooded; }"
+  [ ! -e flooded ] || fail "the runner took all that $flood wrote"
 done

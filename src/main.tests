@@ -142,6 +142,17 @@ test "each learner's note is about their own program, and is replaced by the nex
   })
 }
 
+test "a teacher's own file in a learner's notes is kept" {
+  with_class(() => {
+    answer_as_teacher()
+    answer("ana", "x\n")
+    answer("bia", budget)
+    write_file("night/notes/Ana/from-teacher.txt", "See you on Monday\n")
+    expect run_command("night receipts").exit_code == 0
+    expect read_file("night/notes/Ana/from-teacher.txt") == "See you on Monday\n"
+  })
+}
+
 test "a note that can't be saved costs nobody else theirs, nor the class its budget" {
   with_class(() => {
     answer_as_teacher()

@@ -27,7 +27,7 @@ Bruno's note shows the wrong record, and the one receipt that brings it about.
 | `class.json` | The steps in order, each with a `title`, a `learner`, their `command` and the teacher's `understudy`. See example/class.json |
 | `learners/NAME/` | Where that learner's command runs |
 | `teacher/` | Where the understudies run |
-| `notes/NAME/` | Emptied and written again by each finished run, and readable only by you. Hand it to that learner |
+| `notes/NAME/` | That learner's note, readable only by you. Hand it to them. Each finished run replaces or removes `note.txt`, `input.txt`, `expected.txt`, `example-input.txt` and `example-expected.txt`, and keeps your own files |
 
 A command is a shell line, in any language, that reads records on standard input and writes records on standard output. A record is a line. Without RECEIPTS, the first step gets the runner's standard input.
 
@@ -67,6 +67,7 @@ Proved for the whole chain, whatever its programs do (src/chain.stet, src/feed.s
 Also proved:
 - A stream is cut at every line feed, wherever its chunks end. No byte is lost, repeated or moved, except that a CR at the end of a line is dropped. Records are joined with one line feed after each.
 - A small example has really been run, and the learner's program got the same verdict on it as in class. If it missed a record in class, it misses one there. The right output is the teacher's from that run. That the cause is the same isn't proved.
+- Saving a learner's note removes or replaces no name but those five. That it's done in the right folder, and that none of the five is left over, are only tested.
 - The code that runs the programs or searches for examples prints nothing. Stet prints a line of its own if a program's folder is a link out of the class's, or a copy of the class can't be removed.
 
 It's checked on every run that each understudy has finished, and each learner has been judged, before anything is shown.

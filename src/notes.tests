@@ -70,3 +70,12 @@ test "a run leaves just its own files and all of the teacher's, in private" (eve
     }
   }
 }
+
+test "a file that can't be removed keeps none of the others" {
+  run_class(:small_example)
+  blocked = "notes/Ana/{each(runners_files)}"
+  _ = Fs.files.swap_remove(blocked)
+  Fs.write_file("{blocked}/in the way", "mine")
+  expect run_class(:right) fails io.Error { reason: :not_empty, .. }
+  expect Fs.files.keys() == ["{blocked}/in the way"]
+}

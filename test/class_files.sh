@@ -1,5 +1,5 @@
 #!/bin/sh
-# The search for an example leaves the class's files as the class's own run left them.
+# Writing the notes, and searching for their examples, leaves the class's other files alone.
 set -eu
 . "$(dirname "$0")/common.sh"
 
@@ -8,10 +8,23 @@ seq 1 10 > receipts
 new_class
 echo s/7/x/ > class/slip.sed
 add_step ana 'sed -f ../../slip.sed' 'tee saved'
+mkdir -p class/notes/ana
+echo 'See you on Monday' > class/notes/ana/from-teacher.txt
+ln -s from-teacher.txt class/notes/ana/input.txt
 run_class 0 receipts
 expect_credit ana 6 4
 cmp receipts class/teacher/saved
 echo 7 | cmp - class/notes/ana/example-input.txt
+echo 'See you on Monday' | cmp - class/notes/ana/from-teacher.txt
+[ "$(stat -c %a class/notes/ana)" = 700 ] || fail "other users can read the notes"
+
+# A link in place of a learner's notes is neither followed nor removed.
+mv class/notes/ana class/notes/bia
+echo mine > class/notes/bia/note.txt
+ln -s bia class/notes/ana
+run_class 3 receipts
+expect_text err "ana's note wasn't saved"
+echo mine | cmp - class/notes/ana/note.txt
 
 # A crash is the same one, though its message names a file in the copy. Bia's folder is a link.
 new_class

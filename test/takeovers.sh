@@ -57,3 +57,12 @@ new_class
 add_step ana cat 'head -n 2; (sleep 5; echo 3) &'
 run_class 1 receipts
 expect_text err 'ended while a process that it had started was still running'
+
+# This one has printed seven records when it hangs, but they're still in its buffer.
+seq 1 10 > few
+new_class
+add_step ana "perl -ne 'sleep 100 if \$_==8; print'" cat
+run_class 0 few --patience 1s
+expect_credit ana 0 10
+expect_text class/notes/ana/note.txt 'hung without writing record 1'
+expect_text class/notes/ana/note.txt 'may have got further, if it was holding printed records in a buffer'

@@ -30,6 +30,16 @@ test "each other kind of mistake has its own words" {
     .contains("  begun:    \"a\"\nLook for a loop")
 }
 
+test "a note speaks of a buffer just when a program was cut off with records missing" (
+  ending: Ending,
+) {
+  (yours, is_missing) =
+    each(("", true), ("a", true), ("a b", false), ("x", false), ("a b c", false))
+  text = explained(["a", "b"], yours.words().list(), ending)
+  expect text.contains("may have got further, if it was holding printed records in a buffer")
+    == (is_missing and ending is :hung | :killed(_))
+}
+
 test "a long record is cut down to the part that differs" {
   padding = "é".repeat(5000)
   text = contrast("{padding}1{padding}".bytes, "{padding}2{padding}".bytes)

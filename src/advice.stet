@@ -89,6 +89,10 @@ fn explain(mistake: Mistake, turn: Turn, patience: Duration) -> Text {
 
   if mistake is :stopped(ending) {
     if not turn.unfinished.is_empty() { text.add("  begun:    {quote(turn.unfinished)}\n") }
+    if expected is not none and ending is :hung | :killed(_) {
+      text.add("It may have got further, if it was holding printed records in a buffer.\n")
+    }
+
     if ending is :hung {
       text.add("Look for a loop that never ends,\n")
       text.add("or for work that takes more than {patience} without reading or writing.\n")

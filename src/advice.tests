@@ -26,8 +26,15 @@ test "each other kind of mistake has its own words" {
     == "It ended without writing record 1.\n  expected: \"a\"\n"
   expect explained(["a"], ["a"], :killed(11))
     == "It was killed by signal 11, with no records left to write.\n"
-  expect explained(["ab"], [], :hung, unfinished: "a")
-    .contains("  begun:    \"a\"\nLook for a loop")
+  expect explained(["ab"], [], :hung, unfinished: "a") == """
+    It hung without writing record 1.
+      expected: "ab"
+      begun:    "a"
+    It may have got further, if it was holding printed records in a buffer.
+    Look for a loop that never ends,
+    or for work that takes more than 3s without reading or writing.
+
+    """
 }
 
 test "a note speaks of a buffer just when a program was cut off with records missing" (
@@ -35,6 +42,7 @@ test "a note speaks of a buffer just when a program was cut off with records mis
 ) {
   (yours, is_missing) =
     each(("", true), ("a", true), ("a b", false), ("x", false), ("a b c", false))
+  if yours == "a b" and ending is :exited(0) { return }  // That's no mistake.
   text = explained(["a", "b"], yours.words().list(), ending)
   expect text.contains("may have got further, if it was holding printed records in a buffer")
     == (is_missing and ending is :hung | :killed(_))

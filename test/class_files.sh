@@ -45,6 +45,8 @@ ln -s "$PWD/school" alias
 top=$PWD
 cd school/night
 ln -s class current
+ln -s "$PWD/class" "$top/shared/shortcut"
+ln -s ../../shared/shortcut roundabout
 
 # furnish ON_A_PART gives both programs something to do only when they're tried on a part.
 furnish() {
@@ -64,6 +66,7 @@ furnish() {
   ln -s "$top/alias/night/class/kept" class/teacher/aliased
   ln -s "$PWD/class/kept/new" class/teacher/dangling
   ln -s "$top" class/teacher/above
+  ln -s "$top/shared/shortcut/kept/budget" class/teacher/out_and_back
   ln -s "$top/shared/slip.sed" class/teacher/outside
   describe_class > before
 }
@@ -79,7 +82,8 @@ for harm in 'echo > new' 'echo >> ../kept/budget' 'echo > ../learners/ana/new' '
   'chmod 777 ../kept' 'touch ../class.json' 'echo > hard' 'echo > relative' 'echo > absolute' \
   'echo > aliased/budget' 'echo > dangling' 'echo > above/school/night/class/kept/budget' \
   'echo > ../../class/kept/budget' 'echo > ../../current/kept/budget' 'echo > "$PWD/new"' \
-  'echo > ../../../../alias/night/class/kept/budget' 'echo > ../notes/../kept/budget'; do
+  'echo > ../../../../alias/night/class/kept/budget' 'echo > ../notes/../kept/budget' \
+  'echo > out_and_back' 'echo > ../../roundabout/kept/budget'; do
   furnish "$harm"
   run_class 0 "$top/receipts"
   expect_unchanged "$harm"

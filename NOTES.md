@@ -1,7 +1,7 @@
 # Notes
 
 ## Open questions
-- **Should a try be kept out of the folders around the class's?** Here it can use them as in class, so that a program which reads `../../lib/prices` still gets a small example. But a path that goes into such a folder and comes back, as `../../lib/../night/saved` or a link kept in lib does, reaches the real class, which falls short of rule 8. The alternative gives every program that uses such a folder the whole input as its example.
+- **Should a try be kept out of the folders around the class's?** Here it can use them as in class, so that a program which reads `../../lib/prices` still gets a small example. But a program that names a file by way of such a folder, as `../../lib/../night/saved` or `../../lib/link-to-night/saved`, reaches the real class, which falls short of rule 8. The alternative gives every program that uses such a folder the whole input as its example.
 
 ## Rules that must always hold
 1. The class gets the finished budget that the teacher's versions would make, whatever any learner's program does.

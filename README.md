@@ -3,7 +3,7 @@
 Joins beginners' small programs into one pipeline, on Linux. The teacher's version of each step runs beside the learner's on the same input, and takes over at the first record where the learner's is wrong, crashes or hangs. The class sees a finished budget, and each learner gets a private example to fix.
 
 ## Try it
-The runner needs `setsid`, from util-linux or BusyBox, and GNU `find` if examples are to be found for programs that use files outside the class's folder. The sample class needs `python3`. Bruno's program loses a centavo, and Célia's loops forever.
+The runner needs `setsid`, from util-linux or BusyBox, and GNU's `find` and `realpath` to find small examples in a class that has links or uses files outside its folder. The sample class needs `python3`. Bruno's program loses a centavo, and Célia's loops forever.
 
     stet release -o out/understudy
     out/understudy example example/receipts.txt
@@ -43,7 +43,7 @@ Waits for a processor are estimated from /proc, by a look at all of a program's 
 - If Linux has no /proc/PID/task/PID/children, or hides it, all of the time counts.
 
 To find a small example, both versions of a step with a mistake are run again after the display, on parts of its input. They run in a copy of the class's folder, so its own files stay as the class left them, even if the search is interrupted. In the copy, `../` and links work as they did in class, except that the folders in `notes/` are empty.
-- Files outside the class's folder, or named by an absolute path, aren't protected. Nor is one that's reached from inside some other folder, as by `../../lib/../night/saved`.
+- Files outside the class's folder, or named by an absolute path, aren't protected. Nor is one that a program names by way of some other folder, as in `../../lib/../night/saved`.
 - Each learner's search has its own copy, in `notes/tmp-…~`. If that can't be made, as on a full disk, the example is the whole input.
 - The copy is removed afterward, also at Ctrl-C. If the runner is killed outright, remove it yourself. It has links to the folders around the class's, which `rm -r` doesn't follow.
 

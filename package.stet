@@ -4,6 +4,6 @@ stet 55 sha384:26ddffcae810c9e652173bd82c143449b901fbec22662ef3d37be99e9c436ea6b
 limits src/main.stet
   may read $1, $2, /proc
   may edit $1/notes
-  may run /bin/sh -c -- *, find *
+  may run /bin/sh -c -- *, find *, realpath -m -- *
   only src/notes, src/scratch may use files except files.read
   only src/process may use exec.any_program

@@ -14,38 +14,54 @@ import ./class { Step }
 // A step whose programs run in a copy. They see `root` at the start of their folders' full paths.
 pub type Scratch { pub readonly step: Step, pub readonly root: Text }
 
+// The folder that stands for /. `path` is its full path, and `class` is the real class's.
+data Root { folder: io.Folder, path: Text, class: Text }
+
 // Makes the copy in the class's notes/, and removes it once `use` returns.
 pub fn with_copy<T: Owned>(class: Path, step: Step, use: fn(Scratch) -> T) -> T {
-  notes: Path = "{class}/notes"
-  place = copy io.real_path(class).trim_prefix("/")
-  file_changes.with_temp_folder_in(notes, (name, root) => {
-    root_path: Path = "{notes}/{name}"
-    real_root = io.real_path(root_path)
-    copied = root_path.inside(place) else fail root.error(place, :invalid)
-    root.make_folders(place, durable: false)
+  claim never uses Stdout except [use]
 
-    // The other learners' notes may be large, and are still being written.
-    for entry in io.walk(class, below => not below.starts_with("notes/"), skip_if_denied) {
-      at = "{place}/{entry.name}"
-      to = root_path.inside(at) else fail root.error(at, :invalid)
-      match entry.stat.kind {
-        :folder => root.make_folders(at, durable: false)
-        :file => file_details.copy_with_times(entry.path, to, durable: false) catch e {
-          skip_if_denied(entry.name, e)
-        }
-        :link => make_link(root, at, under(real_root, file_details.link_target(entry.path)))
-        :pipe => file_details.make_pipe(to, 0o600)
-        :socket | :char_device | :block_device | :unknown => {}
+  notes: Path = "{class}/notes"
+  file_changes.with_temp_folder_in(notes, (name, _) => {
+    top: Path = "{notes}/{name}"
+    root = Root {
+      folder: io.Folder.open_to_edit(top),
+      path: io.real_path(top),
+      class: io.real_path(class),
+    }
+
+    copied = top.inside(root.class[1..]) else fail io.error(class, :invalid)
+    root.copy_class(class, copied)
+    for neighbor in neighbors_of(root.class) {
+      match neighbor.link {
+        some(target) => root.copy_link(neighbor.path, target)
+        none => root.make_link(neighbor.path, neighbor.path)
       }
     }
 
-    for neighbor in neighbors_of(place) {
-      target = if neighbor.link is some(link) { under(real_root, link) } else { neighbor.path }
-      make_link(root, system.decode_file_name(neighbor.path[1..]), target)
-    }
-
-    use(Scratch { step: step.in_class(copied.any_links()), root: real_root })
+    use(Scratch { step: step.in_class(copied.any_links()), root: root.path })
   })
+}
+
+fn Root.copy_class(self, from: Path, to: Path) {
+  io.make_folders(to, durable: false)
+
+  // The learners' notes may be large, and are still being written.
+  for entry in io.walk(from, below => not below.starts_with("notes/"), skip_if_denied) {
+    copied = to.inside(entry.name) else fail io.error(entry.path, :invalid)
+    match entry.stat.kind {
+      :folder => io.make_folders(copied, durable: false)
+      :file => file_details.copy_with_times(entry.path, copied, durable: false) catch e {
+        skip_if_denied(entry.name, e)
+      }
+      :link => {
+        target = system.decode_file_name(file_details.link_target(entry.path))
+        @copy_link("{@class}/{entry.name}", target)
+      }
+      :pipe => file_details.make_pipe(copied, 0o600)
+      :socket | :char_device | :block_device | :unknown => {}
+    }
+  }
 }
 
 // The programs can't read such a file either.
@@ -53,27 +69,38 @@ fn skip_if_denied(_name: Str, failure: io.Error) {
   if failure.reason is not :denied { fail failure }
 }
 
-// Where a link's copy has to lead.
-fn under(root: Str, target: [u8]) -> List<u8> {
-  if target.starts_with("/") { concat([system.raw_name_bytes(root), target]) } else { copy target }
+// A link may come back into the class, or above it, by way of links in other folders. Those aren't
+// copied, so its copy goes straight to where it ends.
+fn Root.copy_link(self, link: Str, target: Str) {
+  printed = exec.run("realpath -m -- {exec.any_argument(link)}", timeout: 10s)
+  line = printed.output_if_ok()?.strip_suffix("\n") else fail @folder.error(link, :other)
+  end = system.decode_file_name(line)
+  is_near = end == "/" or "{end}/".starts_with("{@class}/") or @class.starts_with("{end}/")
+  to = if is_near { end[..] } else { target }
+  @make_link(link, if to.starts_with("/") { @path + to } else { copy to })
 }
 
-fn make_link(root: io.Folder, at: Str, target: [u8]) {
-  root.with_parent(at, (folder, name) => {
-    made = FileControl.any_link_in(target, folder.handle, system.raw_name_bytes(name))
+// `link` is a full path, from this root.
+fn Root.make_link(self, link: Str, target: Str) {
+  @folder.with_parent(link[1..], (folder, name) => {
+    made = FileControl.any_link_in(
+      system.raw_name_bytes(target),
+      folder.handle,
+      system.raw_name_bytes(name),
+    )
     if made is :failed(reason) { fail reason }
   })
 }
 
 // Something that's beside the class's folder, or beside a folder above it. If it's a link, `link`
 // is its target.
-data Neighbor { path: List<u8>, link: List<u8>? }
+data Neighbor { path: Text, link: Text? }
 
 // The runner may read no folder but the class's, so `find` lists these. A program can't reach
 // what's left out, which may cost it a small example but harms nothing.
-fn neighbors_of(place: Str) -> List<Neighbor> {
+fn neighbors_of(class: Str) -> List<Neighbor> {
   var way: List<Text> = ["/"], path = ""
-  for name in place.split('/') {
+  for name in class[1..].split('/') {
     path.add("/{name}")
     way.push(path)
   }
@@ -81,9 +108,10 @@ fn neighbors_of(place: Str) -> List<Neighbor> {
   above = exec.any_argument(way[..way.size - 1])
   command: Command = "find {above} -mindepth 1 -maxdepth 1 -printf %p\\0%l\\0"
   listing = exec.run(command, timeout: 10s) catch _ { return [] }
-  listing.unchecked_output.split(0).list().chunks(2).filter_map(fields => {
-    [found, link] = fields else return none
-    if way.has(system.decode_file_name(found)) { return none }
-    Neighbor { path: copy found, link: if link.is_empty() { none } else { copy link } }
+  fields = listing.unchecked_output.split(0).map(field => system.decode_file_name(field))
+  fields.chunks(2).filter_map(pair => {
+    [found, link] = pair else return none
+    if way.has(found) { return none }
+    Neighbor { path: found, link: if link.is_empty() { none } else { link } }
   })
 }

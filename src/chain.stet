@@ -233,7 +233,7 @@ fn Chain.run_clocks(edit self, since: MonotonicTime) {
 
 // Finds out whether the learners who are keeping the class waiting have had a processor.
 fn Chain.look_at_learners(edit self) {
-  began = Clock.monotonic()
+  (began, work_before) = (Clock.monotonic(), scheduler.own_work())
   for key in @processes.keys() {
     edit idle = @processes[key].idle
     if key.role is :learner and idle.waited > 0s and @running.child(key) is some(child) {
@@ -243,8 +243,8 @@ fn Chain.look_at_learners(edit self) {
 
   @run_clocks(began)
 
-  // However many processes there are, looking takes a tenth of the runner's time at most.
-  @next_look = began + max(look_interval, (Clock.monotonic() - began) * 10)
+  // However many processes there are, looking takes a tenth of a processor at most.
+  @next_look = Clock.monotonic() + max(look_interval, (scheduler.own_work() - work_before) * 10)
 }
 
 // A program may read all of its input before it writes, or keep its output in a buffer until then.

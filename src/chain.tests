@@ -1,12 +1,13 @@
 // These tests run a chain of scripted programs, in simulated time.
 import exec { FakeExec, FakeStreams, Script, ScriptStep, Scripts }
 import system { FakeDisk }
+import unix { FakeProcess }
 import ./class { Program }
 import ./fake_proc
 import ./relay { Verdict }
 
 with Exec, Scripts = FakeExec.new(), Net = FakeStreams.new()
-with Fs, Disk, FileInfo, FileControl = FakeDisk.new()
+with Fs, Disk, FileInfo, FileControl = FakeDisk.new(), unix.Process = FakeProcess.new()
 
 const hang = ScriptStep.sleep(24h)
 const limits = Limits { patience: 3s, memory: 1 << 30 }

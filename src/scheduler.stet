@@ -3,6 +3,7 @@
 // Linux also counts how long each thread has waited for a processor. But it adds a wait only once
 // that's over, and forgets it when the thread ends, as a shell script's commands do all the time.
 import io
+import unix
 
 // The unit of the times in /proc/PID/stat.
 const clock_tick = 10ms
@@ -45,6 +46,9 @@ pub fn usage_of(child: Int) -> Usage? {
 
   Usage { work, wanted: min(ready, max(processors.size, 1)) }
 }
+
+// The processor time that the runner itself has had.
+pub fn own_work() -> Duration { 1us * (Process.read_clock(:thread) / 1000) }
 
 // The work includes that of the process's finished threads, and of the children that it waited for.
 fn read_stat(pid: Int) -> Stat? {

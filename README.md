@@ -37,7 +37,7 @@ A command is a shell line, in any language, that reads records on standard input
 - The exit code is 0 if the budget was finished, with or without takeovers. It's 1 if a teacher's version failed, 2 if the class couldn't start, and 3 if the display or a note couldn't be written.
 
 Waits for a processor are estimated from /proc, by a look at all of a program's processes and threads every 10 ms, or less often if there are many. The measuring has these limits:
-- Work and sleep are right to about one look. A program that switches between them faster than that gets an estimate, which may be out by a tenth or so either way. It's never charged more than the time on the clock.
+- Work and sleep are right to about one look, and the limit on the clock may come a little late. A program that switches between them faster than that gets an estimate, which may be out by a tenth or so either way. It's never charged more than the time on the clock.
 - Work that's done on several processors at once counts once. The work of a child that nothing ever waits for may be missed.
 - Waiting for memory or a disk is being blocked, even if a classmate's program is the cause.
 - If Linux has no /proc/PID/task/PID/children, or hides it, all of the time counts.
@@ -59,7 +59,7 @@ Proved for one step, given the records of its two programs in any order of arriv
 Proved for the whole chain, whatever its programs do (src/chain.stet, src/feed.stet):
 - Both programs of a step are given the receipts, or the records of the teacher's version of the step before, once each and in order. Their input is closed only after they've read the last. This stops at the pipe: the runner takes back what's unread and offers it again, and relies on one read emptying a pipe of up to 64 KiB.
 - A learner's clock stays at zero until the step before has handed on everything and their understudy has finished. It starts again when their program is seen to read a byte or write a record, and the takeover for a hang comes only once the time counted has reached the patience, or the time on the clock ten times that. When a look finds the program wanting a processor, no more is counted than the processor time that it got (src/stopwatch.stet). Measuring the time, and reading /proc, are only tested.
-- Each learner's program is started with a limit on its memory. Its size, and that Linux keeps to it, are only tested.
+- Each learner's program is given a limit on its memory. Its size, and passing it on to Linux, are only tested.
 - No way of ending a learner's program stops the run, and any unclean end of an understudy does. Finding out how a program ended is only tested.
 - Output stops the run just when it takes a teacher's version past one of its two limits.
 - The display begins with all the records of the teacher's version of the last step.
@@ -67,7 +67,7 @@ Proved for the whole chain, whatever its programs do (src/chain.stet, src/feed.s
 Also proved:
 - A stream is cut at every line feed, wherever its chunks end. No byte is lost, repeated or moved, except that a CR at the end of a line is dropped. Records are joined with one line feed after each.
 - A small example has really been run, and the learner's program got the same verdict on it as in class. If it missed a record in class, it misses one there. The right output is the teacher's from that run. That the cause is the same isn't proved.
-- Saving a learner's note removes or replaces no name but those five. That it's done in the right folder, and that none of the five is left over, are only tested.
+- Saving a learner's note removes or replaces no name but those in the runner's list. That the list has just the five above, that it's done in the right folder, and that none of the five is left over, are only tested.
 - The code that runs the programs or searches for examples prints nothing. Stet prints a line of its own if a program's folder is a link out of the class's, or a copy of the class can't be removed.
 
 It's checked on every run that each understudy has finished, and each learner has been judged, before anything is shown.

@@ -58,6 +58,14 @@ pub fn add_example(notes: Path, step: Step, turn: Turn, limits: Limits, small: E
 
 // The teacher may have made the folder. If it's a link this fails, since that could lead anywhere.
 fn open_private(notes: Path, learner: Str) -> io.Folder {
+  claim never uses files except [
+    io.make_private_folders,
+    io.Folder.open_to_edit,
+    io.Folder.make_folders,
+    io.Folder.subfolder,
+    file_details.set_metadata,
+  ]
+
   io.make_private_folders(notes)  // A program may have removed it.
   all = io.Folder.open_to_edit(notes)
   all.make_folders(learner, mode: 0o700)
@@ -66,4 +74,9 @@ fn open_private(notes: Path, learner: Str) -> io.Folder {
   folder
 }
 
-fn write(folder: io.Folder, name: Str, bytes: [u8]) { folder.save(name, bytes, mode: 0o600) }
+fn write(folder: io.Folder, name: Str, bytes: [u8]) {
+  claim before io.Folder.save(_, saved, _, _, _) { saved == name }
+  claim never uses files except [io.Folder.save]
+
+  folder.save(name, bytes, mode: 0o600)
+}

@@ -43,7 +43,9 @@ test "a note speaks of a buffer just when a program was cut off with records mis
   (yours, is_missing) =
     each(("", true), ("a", true), ("a b", false), ("x", false), ("a b c", false))
   if yours == "a b" and ending is :exited(0) { return }  // That's no mistake.
-  text = explained(["a", "b"], yours.words().list(), ending)
+
+  // The system's reason for not starting a program is quoted, and may say anything.
+  text = explained(["a", "b"], yours.words().list(), ending).replace(ending.describe(), "")
   expect text.contains("may have got further, if it was holding printed records in a buffer")
     == (is_missing and ending is :hung | :killed(_))
 }

@@ -1,7 +1,8 @@
 # Notes
 
 ## Open questions
-- **Should a try be kept out of the folders around the class's?** Here it can use them as in class, so that a program which reads `../../lib/prices` still gets a small example. But a program that names a file by way of such a folder, as `../../lib/../night/saved` or `../../lib/link-to-night/saved`, reaches the real class, which falls short of rule 8. The alternative gives every program that uses such a folder the whole input as its example.
+- **Should a practice stop a program at 200 MiB if it has made no mistake?** A right program can pass that size where the teacher's doesn't, by ending its lines in CR LF. The class gives it full credit, so stopping it would break rule 10. Here it goes on for as long as it's right, which is at most about 5 MB more.
+- **Does rule 10 cover a program that's slow to start?** A learner's clock starts once the earlier steps have finished. In class, a classmate's slow or hung program puts that off, and a practice can't know by how much without running it. So a program that's silent for longer than the patience may be hung in a practice, and get away with it in class.
 
 ## Rules that must always hold
 1. The class gets the finished budget that the teacher's versions would make, whatever any learner's program does.
@@ -13,9 +14,14 @@
 7. When the run is over, none of the class's programs is still running.
 8. Looking for an example never changes the class's files outside `notes/`.
 9. A run removes no file in `notes/` other than those that the runner writes.
+10. For a program that behaves the same each time, a practice tells me just the credit that the class would, and says there's nothing to fix just when my note would.
+11. In a practice each compared record, mine and the teacher's, is counted exactly once, and as right only if we both wrote it.
+12. A practice changes none of the class's files or notes, and never runs a classmate's program.
+
+Rules 8 and 12 don't cover a file that a program names by an absolute path, or by way of a folder outside the class's.
 
 ## Other rules
-- A record is right if it's the same, byte for byte, as the teacher's at the same position. So `12.5` for `12.50` is wrong, and so are the right records in another order.
+- In class, a record is right if it's the same, byte for byte, as the teacher's at the same position. So `12.5` for `12.50` is wrong, and so are the right records in another order.
 - A program that works in silence past its patience is hung, even if it would have been right. That includes one that reads everything at once, as Python does with a small input.
 - If a teacher's version fails, nothing is known to be right, so the run stops with no budget, no credit and no new notes.
 - A takeover is final. The learner's program is killed, and earns nothing for later records, even if they would have been right.
@@ -25,15 +31,21 @@
 - An exit code from 129 to 159 is reported as the signal that a shell means by it, even if the program chose that code.
 - A program takes input whenever it reads a byte from its pipe. Working through what it has already read into a buffer of its own doesn't count.
 - A record that's still in a program's own buffer when it's killed was never produced. So if it hangs or is killed by a signal with records missing, its note adds that it may have got further. Only Python is told not to buffer.
-- An unfinished line that's 64 KiB longer than the right one is judged as it stands.
+- In class, an unfinished line that's 64 KiB longer than the right one is judged as it stands. In a practice it's one record if it's ever ended, and none otherwise.
 - A learner whose program can't be started gets a takeover like anybody else, as when their folder or program is missing, their folder is a link that leads out of the class's, or the system refuses another process.
 - Each learner has one step, so two names can't be the same, even in different capitals.
 - After the display, a step with a mistake is run again, in both versions, on parts of its input. A part is the example only if the teacher's version accepts it and the learner's makes the same mistake as in class. A try is dropped once it has taken the patience longer than the step did in class, not counting the learner's waits for a processor since it last read or wrote, or the teacher's version has written twice as much and 64 KiB more. No new try starts after 20 seconds for that learner, and if none worked the example is the whole input.
 - A hang or crash on a part is the same mistake if it ends in the same way, with records missing in both runs or in neither. So a step that writes only a total may get an example on which it hangs for another reason.
-- A learner's tries share one copy of the class's folder, so each sees what the ones before it wrote. The 20 seconds start once it's made. Sockets, devices and what the runner can't read are left out of it.
+- A learner's tries share one copy of the class's folder, so each sees what the ones before it wrote. The 20 seconds start once it's made.
+- A copy of the class leaves out sockets, devices, what the runner can't read, and what's removed while the copy is being made.
 - A note's line runs the learner's command as the class did: by /bin/sh, reading a pipe, and with the same memory limit.
 - A run makes `notes/NAME/` private, even if the teacher made it. If that's a link or a file, or one of the five names in it is a folder with something inside, it's left alone and the note isn't saved. The notes of somebody who's no longer in class.json are left alone too.
 - A note has the last 4 KiB of the program's standard error. An understudy's is shown only if it fails.
 - The notes are kept off the class's screen, in files that only the user who ran the class can read. The learners' programs run as that same user, so this guards against accidents and not against snooping.
-- The display and the notes are in English.
+- A note's line for practicing has the full paths of the class and the receipts, and the class's patience and memory. If the receipts didn't come from a named file, the learner is asked to fill one in.
+- A practicing program that passes a limit "wrote too much", even if it ended before it could be stopped. As for a teacher's version, line endings and a line that has been begun count towards the limits, and exactly that much is allowed.
+- A record's number has no commas, in a report as in a note.
+- A practice shows the program's last error messages even if there's nothing to fix. Paths in them name the class's files, and not the copy's.
+- A practice makes an empty `notes/` if there's none, and leaves it, since another run may be using it by then.
+- The display, the notes and the reports are in English.
 - A class can't be run twice at once. Nor does it start if the runner can't have about 14 open files for each step.

@@ -33,13 +33,15 @@ pub type Mistake =
 pub type Verdict = undecided | flawless | mistaken(Mistake)
 
 pub type Relay {
+  // In a practice the learner's program is heard to its end. It's judged just as it is in class.
+  pub readonly is_practice: Bool,
   // The records that the teacher's version has written so far, and whether that's all of them.
   pub readonly expected: List<Record> = [],
   pub readonly has_all_expected: Bool = false,
-  // The records that the learner's program has written, up to the verdict.
-  written: ProofOnly<List<Record>> = proof_only([]),
-  // Those of them that the teacher's version has yet to catch up with.
-  unjudged: Deque<Record> = Deque(),
+  // The records that the learner's program has written, for as long as it was heard.
+  pub readonly written: ProofOnly<List<Record>> = proof_only([]),
+  // Those that the teacher's version has yet to catch up with, or those from the first mistake on.
+  uncredited: Deque<Record> = Deque(),
   pub readonly ending: Ending? = none,
   pub readonly credited: Size = 0,
   pub readonly verdict: Verdict = :undecided,
@@ -47,11 +49,9 @@ pub type Relay {
   // Each credited record is one that the learner's program wrote, and is right.
   claim @credited <= @written.size
   claim every at in 0..@credited { @written[at] == @expected[at] }
-  // No record is lost while it waits to be judged.
-  claim if @verdict is :undecided {
-    @written.size == @credited + @unjudged.size
-      and every at in 0..@unjudged.size { @unjudged[at] == @written[@credited + at] }
-  }
+  // None of its other records is lost.
+  claim @written.size == @credited + @uncredited.size
+  claim every at in 0..@uncredited.size { @uncredited[at] == @written[@credited + at] }
   // A verdict is true, and so the credit stops only where the right records do.
   claim if @verdict is :flawless {
     @has_all_expected
@@ -82,6 +82,7 @@ pub type Relay {
   claim every method {
     if old @verdict is not :undecided { @verdict == old @verdict and @credited == old @credited }
   }
+  claim every method { @is_practice == old @is_practice }
   claim every method {
     if (old self).is_up_to_date() { @is_up_to_date() }
   }
@@ -96,11 +97,11 @@ spec fn Relay.is_up_to_date(self) -> Bool {
   if needs_teacher { not @has_all_expected } else { @ending is none }
 }
 
-pub fn Relay.new() -> Relay {
+pub fn Relay.new(is_practice: Bool = false) -> Relay {
   claim result.expected.is_empty() and not result.has_all_expected
   claim result.written.is_empty() and result.is_listening() and result.is_up_to_date()
 
-  Relay {}
+  Relay { is_practice }
 }
 
 fn Relay.handed_on(self) -> Size {
@@ -143,7 +144,7 @@ pub fn Relay.teacher_finished(edit self) {
   @judge()
 }
 
-// Whatever the program writes after its first mistake is ignored.
+// In class, whatever the program writes after its first mistake is ignored.
 pub fn Relay.learner_wrote(edit self, take record: Record) {
   claim @expected == old @expected and @has_all_expected == old @has_all_expected
   claim @ending == old @ending
@@ -152,7 +153,7 @@ pub fn Relay.learner_wrote(edit self, take record: Record) {
 
   if not @is_listening() { return }
   @written = proof_only(@written + [record])
-  @unjudged.push_back(record)
+  @uncredited.push_back(record)
   @judge()
 }
 
@@ -168,20 +169,40 @@ pub fn Relay.learner_ended(edit self, take ending: Ending) {
 }
 
 pub fn Relay.is_listening(self) -> Bool {
-  // A program that's still running, and hasn't been judged, is always heard.
-  claim result == not (@ending is not none or @verdict is :flawless | :mistaken(_))
+  // A program that's still running is always heard, unless it has been judged in class.
+  claim result
+    == not (@ending is not none or (not @is_practice and @verdict is :flawless | :mistaken(_)))
 
-  @verdict is :undecided and @ending is none
+  (@is_practice or @verdict is :undecided) and @ending is none
+}
+
+pub fn Relay.written_count(self) -> Size {
+  claim result == @written.size
+
+  @credited + @uncredited.size
+}
+
+// The first records that the learner's program wrote.
+pub fn Relay.first_written(self, count: Size) -> List<Record> {
+  require count <= @written_count()
+  claim result == @written[..count]
+
+  List.filled_by(count, at => if at < @credited {
+    @expected[at]
+  } else {
+    @uncredited[at - @credited]
+  })
 }
 
 // Whether the learner's program has written a record that can't be judged yet.
 pub fn Relay.is_learner_ahead(self) -> Bool {
   // A program that's ahead is paused, so once the teacher's has finished it would be called hung.
   claim if @is_up_to_date() and @is_listening() {
-    result == (@written.size > @expected.size) and not (result and @has_all_expected)
+    (result == (@written.size > @expected.size) or (@is_practice and @has_all_expected))
+      and not (result and @has_all_expected)
   }
 
-  not @unjudged.is_empty()
+  not @has_all_expected and @written_count() > @expected.size
 }
 
 // The teacher's record at the first position that the learner isn't credited with.
@@ -190,16 +211,17 @@ pub fn Relay.next_expected(self) -> read Record? { @expected.get(@credited) }
 // Compares as many records as both programs have written, and gives the verdict once it's known.
 fn Relay.judge(edit self) {
   if @verdict is not :undecided { return }
-  while @credited < @expected.size and @unjudged.pop_front() is some(record) {
+  while @credited < @expected.size and @uncredited.first() is some(record) {
     if record != @expected[@credited] {
       @verdict = :mistaken(:wrong(record))
       return
     }
 
+    @uncredited.pop_front()
     @credited += 1
   }
 
-  if @unjudged.first() is some(record) {
+  if @uncredited.first() is some(record) {
     if @has_all_expected { @verdict = :mistaken(:extra(record)) }
   } else if @ending is some(ending) {
     if ending is not :exited(0) or @credited < @expected.size {

@@ -25,7 +25,7 @@ fn model(teacher: [Word], learner: [Word], finish: Finish) -> (Int, Verdict) {
   (learner.size, if is_flawless { :flawless } else { :mistaken(:stopped(finish.ending)) })
 }
 
-test "the outcome doesn't depend on which program writes first" (
+test "the outcome doesn't depend on which program writes first, nor on whether it's a practice" (
   agreed: List<Word>,
   teacher_rest: List<Word>,
   learner_rest: List<Word>,
@@ -34,7 +34,8 @@ test "the outcome doesn't depend on which program writes first" (
 ) {
   teacher = agreed + teacher_rest
   learner = agreed + learner_rest
-  var relay = Relay.new(), passed = List<Record>(), teacher_at = 0, learner_at = 0
+  is_practice = each(false, true)
+  var relay = Relay.new(is_practice), passed = List<Record>(), teacher_at = 0, learner_at = 0
   for turn in 0..teacher.size + learner.size + 2 {
     is_teachers_turn = teacher_turns.get(turn) else (turn % 2 == 0)
     if learner_at > learner.size or (is_teachers_turn and teacher_at <= teacher.size) {
@@ -58,6 +59,10 @@ test "the outcome doesn't depend on which program writes first" (
 
   expect passed == teacher.map(word => word.record()) and relay.is_output_complete()
   expect (Int(relay.credited), relay.verdict) == model(teacher, learner, finish)
+  if is_practice {
+    expect relay.first_written(relay.written_count()) == learner.map(word => word.record())
+    expect relay.ending == finish.ending
+  }
 }
 
 test "a record waits for the learner, until the understudy takes over" {

@@ -4,6 +4,7 @@
 // records that the step before has handed on.
 import children { Children }
 import tasks
+import ./attempt { Attempt }
 import ./class { Step }
 import ./feed { Feed }
 import ./lines { Record }
@@ -133,17 +134,54 @@ pub fn rerun(step: Step, input: [Record], limits: Limits, allowance: Cost) -> Tu
   chain.into_turns()[0]
 }
 
+// Runs the teacher's versions of the steps, and only the last step's learner's program, which goes
+// on after a mistake. Returns none if the task is canceled.
+pub fn practice(steps: [Step], receipts: [Record], limits: Limits) -> Attempt? {
+  require not steps.is_empty()
+
+  // No classmate's program is ever run.
+  claim before process.start(program, _) {
+    identical(program, steps[steps.size - 1].program)
+      or any step in steps { identical(program, step.understudy) }
+  }
+
+  claim never uses Stdout
+  claim never uses Log
+
+  key = Key { step: steps.size - 1, role: :learner }
+  var chain = Chain.begin(steps, receipts, limits, is_practice: true)
+  while not chain.running.is_empty() {
+    chain.advance() catch e {
+      chain.running.stop_all()
+      fail e
+    }
+
+    if tasks.is_canceled() {
+      chain.running.stop_all()
+      return none
+    }
+  }
+
+  learner = chain.processes[key]
+  Attempt.new(chain.relays[key.step], learner.quota, learner.output.unfinished.size, learner.errors)
+}
+
 // What both programs of a step were given to read.
 pub fn input_of_step(step: Size, receipts: [Record], turns: [Turn]) -> [Record] {
   if step == 0 { receipts } else { turns[step - 1].relay.output() }
 }
 
-fn Chain.begin(steps: [Step], receipts: [Record], limits: Limits) -> Chain {
+fn Chain.begin(
+  steps: [Step],
+  receipts: [Record],
+  limits: Limits,
+  is_practice: Bool = false,
+) -> Chain {
   var chain = Chain {
     limits,
     receipts,
     running: Children<Key>.new(max_queued_bytes: 0),
-    relays: steps.map(_ => Relay.new()),
+    relays: steps.map(_ => Relay.new(is_practice)),
     began: Clock.monotonic(),
     next_look: Clock.monotonic(),
   }
@@ -153,7 +191,15 @@ fn Chain.begin(steps: [Step], receipts: [Record], limits: Limits) -> Chain {
     chain.start(Key { step: at, role: :teacher }, step.understudy)
   }
 
-  for at, step in steps { chain.start(Key { step: at, role: :learner }, step.program) }
+  for at, step in steps {
+    if is_practice and at < steps.size - 1 {
+      // The understudy takes over from the first record.
+      chain.relays[at].learner_ended(:not_started("a classmate is practicing"))
+    } else {
+      chain.start(Key { step: at, role: :learner }, step.program)
+    }
+  }
+
   chain
 }
 
@@ -183,11 +229,13 @@ fn Chain.advance(edit self) {
 
   if Clock.monotonic() >= @next_look { @look_at_learners() }
   for key in @processes.keys() { @end_if_hung(key) }
-  for step in 0..@relays.size { @restrain_learner(step) }
+  for key in @processes.keys() {
+    if key.role is :learner { @restrain_learner(key.step) }
+  }
 }
 
-// Stops a learner's program once it has been judged. Until then, this keeps one that prints without
-// end from filling the runner's memory: it's left to wait on a full pipe for the teacher.
+// Stops a learner's program once it's no longer heard. Until then, this keeps one that prints
+// without end from filling the runner's memory: it's left to wait on a full pipe for the teacher.
 fn Chain.restrain_learner(edit self, step: Size) {
   // A program that's stopped counts as hung, so one that's still being heard never is.
   claim every Children<Key>.stop(_, stopped) returned _ {
@@ -196,13 +244,21 @@ fn Chain.restrain_learner(edit self, step: Size) {
 
   key = Key { step, role: :learner }
   edit relay = @relays[step]
-  edit output = @processes[key].output
-  is_overrun = output.unfinished.size > (relay.next_expected()?.size else 0) + overrun_bytes
+  edit learner = @processes[key]
+  begun = learner.output.unfinished.size
+  is_overrun = begun > (relay.next_expected()?.size else 0) + overrun_bytes
   can_judge = relay.next_expected() is not none or relay.has_all_expected
-  if is_overrun and can_judge and output.end_line() is some(line) { relay.learner_wrote(line) }
+  if relay.is_practice {
+    if relay.has_all_expected and attempt.is_too_much(relay, learner.quota, begun) {
+      relay.learner_ended(:wrote_too_much)
+    }
+  } else if is_overrun and can_judge and learner.output.end_line() is some(line) {
+    relay.learner_wrote(line)
+  }
 
   if relay.is_listening() {
-    @running.pause(key, :output, relay.is_learner_ahead() or is_overrun)
+    may_be_flooding = (is_overrun or learner.quota.is_passed) and not relay.has_all_expected
+    @running.pause(key, :output, relay.is_learner_ahead() or may_be_flooding)
   } else {
     @running.stop(key)
   }
@@ -311,6 +367,7 @@ fn Chain.handle(edit self, event: children.Event<Key>) {
   match event {
     :output(key, chunk) => {
       @processes[key].output_bytes += chunk.size
+      if key.role is :learner and @relays[key.step].is_practice { @processes[key].quota.add(chunk) }
       for record in take @processes[key].output.add(chunk) { @hear(key, record) }
       if key.role is :teacher and @has_written_too_much(key) { @end(key, :wrote_too_much) }
     }

@@ -188,3 +188,60 @@ test "whichever programs die or stall, there's a whole budget or none" {
     expect turns.all(turn => turn.relay.verdict is :flawless | :mistaken(:stopped(_)))
   })
 }
+
+fn practiced(steps: [Step]) -> Attempt {
+  practice(steps, [copy "r".bytes], limits) else panic("nothing cancels it")
+}
+
+test "a practice runs no classmate's program, and agrees with the class" (plans: Plans) {
+  set_time_limit(120s)
+  var steps = List<Step>()
+  for step, plan in plans { steps.push(plan.as_step(step)) }
+  last = steps.size - 1
+  mine = practiced(steps)
+  expect Exec.calls.size == steps.size + 1
+  expect input_of("learner {last}")
+    == if last == 0 { "r\n" } else { records_of(last - 1, [0, 1, 2]) }
+
+  in_class = run(steps, [copy "r".bytes], limits)[last].relay
+  expect mine.credit == in_class.credited and mine.expected == in_class.expected
+  expect (mine.yours == mine.expected and mine.ending is :exited(0))
+    == (in_class.verdict is :flawless)
+}
+
+test "a practice goes on after a mistake, with the same patience for each record" {
+  (pause, output, ending) =
+    each((2900ms, "x\ny\nz\n", Ending.exited(0)), (3200ms, "x\ny\n", Ending.hung))
+  slow: List<ScriptStep> = [:stdout("x\n"), :sleep(2s), :stdout("y\n"), :sleep(pause), :stdout("z")]
+  mine = practiced([step_of("Ana", slow, [:stdout("a\n")])])
+  expect lines.join(mine.yours) == output.bytes and mine.ending == ending
+}
+
+test "a line that's far too long is still one record in a practice" {
+  long = "x".repeat(3 * overrun_bytes)
+  learner: List<ScriptStep> = [:stdout(long), :sleep(1s), :stdout("\nb\n")]
+  mine = practiced([step_of("Ana", learner, [:sleep(each(0s, 5s)), :stdout("a\nb\n")])])
+  expect lines.join(mine.yours) == "{long}\nb\n".bytes and mine.ending is :exited(0)
+}
+
+test "whether a program writes too much doesn't depend on which version is quicker" {
+  (count, ending) = each((104, Ending.exited(0)), (105, Ending.wrote_too_much))
+  learner: List<ScriptStep> = [:stdout("x\n".repeat(count)), :sleep(each(0s, 2s))]
+  mine = practiced([step_of("Ana", learner, [:sleep(each(0s, 1s, 5s)), :stdout("a\nb\n")])])
+  expect mine.yours.size == 104 and mine.ending == ending
+}
+
+test "whichever programs die or stall, a practice compares only whole records" {
+  both: List<ScriptStep> = [:read_to_end, :stdout("a1\na2\na3\n")]
+  steps = [step_of("Ana", both, both), step_of("Bia", both, both)]
+  simulate(() => {
+    mine = practiced(steps) catch e {
+      match e {
+        UnderstudyFailed(_) | OutOfFiles(_) => return
+      }
+    }
+
+    expect lines.join(mine.expected) == "a1\na2\na3\n".bytes
+    expect mine.yours == mine.expected[..mine.credit]
+  })
+}

@@ -1,5 +1,6 @@
 // Starts one of the class's programs, and keeps track of its three streams.
 import exec
+import ./attempt { Quota }
 import ./class { Program }
 import ./feed { Feed }
 import ./lines { Record, Splitter }
@@ -19,6 +20,8 @@ pub data Process {
   input: Feed?,
   output: Splitter = Splitter.new(),
   output_bytes: Int = 0,
+  // This is only counted for a learner who's practicing.
+  quota: Quota = Quota {},
   // The end of what it has written to standard error.
   errors: List<u8> = [],
   // How long it has kept the class waiting, since it last took input or wrote a record.

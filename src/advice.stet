@@ -1,12 +1,14 @@
-// The words of a learner's note.
+// The words of a learner's note, and of the report on their practice.
 import printf
 import shlex
 import unicode
+import ./attempt { Attempt }
 import ./chain { Limits, Turn }
 import ./class { Step }
+import ./comparison { Difference }
 import ./example { Example }
 import ./lines { Record }
-import ./relay { Mistake }
+import ./relay { Ending, Mistake }
 
 // How much of a long record is shown, before and after the place that matters.
 const context_bytes = 80
@@ -89,22 +91,67 @@ fn explain(mistake: Mistake, turn: Turn, patience: Duration) -> Text {
 
   if mistake is :stopped(ending) {
     if not turn.unfinished.is_empty() { text.add("  begun:    {quote(turn.unfinished)}\n") }
-    if expected is not none and ending is :hung | :killed(_) {
-      text.add("It may have got further, if it was holding printed records in a buffer.\n")
-    }
-
+    if expected is not none { text.add(buffer_hint(ending)) }
     if ending is :hung {
       text.add("Look for a loop that never ends,\n")
       text.add("or for work that takes more than {patience} without reading or writing.\n")
     }
   }
 
-  if not turn.errors.is_empty() {
-    text.add("\nIts last error messages were:\n")
-    for line in turn.errors.utf8_lossy().lines() { text.add("  {visible(line.bytes)}\n") }
-  }
-
+  if not turn.errors.is_empty() { text.add("\n{last_errors(turn.errors)}\n") }
   text
+}
+
+// For a program that has ended with records missing.
+fn buffer_hint(ending: Ending) -> Text {
+  if ending is not :hung | :killed(_) { return "" }
+  "It may have got further, if it was holding printed records in a buffer.\n"
+}
+
+pub fn last_errors(errors: [u8]) -> Text {
+  var text = "Its last error messages were:"
+  for line in errors.utf8_lossy().lines() { text.add("\n  {visible(line.bytes)}") }
+  text
+}
+
+pub data Report { text: Text, is_flawless: Bool }
+
+pub fn report(step: Step, attempt: Attempt) -> Report {
+  claim result.is_flawless == (attempt.yours == attempt.expected and attempt.ending is :exited(0))
+
+  found = comparison.compare(attempt.expected, attempt.yours)
+  counts = [
+    "Right: {found.right.with_commas()} of {attempt.expected.size.with_commas()}.",
+    "Wrong: {found.wrong.with_commas()}.",
+    "Missing: {found.missing.with_commas()}.",
+    "Extra: {found.extra.with_commas()}.",
+  ]
+
+  var text = """
+    {step.learner}'s practice of "{step.title}"
+    {counts.join(" ")}
+    Credit in class: {attempt.credit.with_commas()}.
+
+    """
+
+  for mistake in found.first_mistakes { text.add(explain_difference(mistake, attempt)) }
+  unlisted = found.mistakes() - found.first_mistakes.size
+  if unlisted > 0 { text.add("And {unlisted.with_commas()} more.\n") }
+  if attempt.ending is not :exited(0) { text.add("It {attempt.ending.describe()}.\n") }
+  if found.missing > 0 { text.add(buffer_hint(attempt.ending)) }
+  is_flawless = found.mistakes() == 0 and attempt.ending is :exited(0)
+  if is_flawless { text.add("There's nothing to fix.\n") }
+  Report { text, is_flawless }
+}
+
+fn explain_difference(mistake: Difference, attempt: Attempt) -> Text {
+  (theirs, mine) = (mistake.at.teacher, mistake.at.learner)
+  match mistake.kind {
+    :wrong =>
+      "Record {theirs + 1} was wrong.\n{contrast(attempt.expected[theirs], attempt.yours[mine])}"
+    :missing => "Record {theirs + 1} was missing.\n  expected: {quote(attempt.expected[theirs])}\n"
+    :extra => "Your record {mine + 1} was extra.\n  yours:    {quote(attempt.yours[mine])}\n"
+  }
 }
 
 // Shows one record above the other, and points to where they first differ.

@@ -1,4 +1,6 @@
-import ./relay { Ending, Relay }
+import ./attempt { Quota }
+import ./class { Program }
+import ./relay { Relay }
 
 fn explained(expected: [Str], yours: [Str], ending: Ending, unfinished: Str = "") -> Text {
   var relay = Relay.new()
@@ -59,4 +61,54 @@ test "a long record is cut down to the part that differs" {
 test "any two records can be shown safely" (same: List<u8>, one: List<u8>, other: List<u8>) {
   text = contrast(same + one, same + other)
   expect text.lines().size == 3 and text.bytes.all(byte => byte == '\n' or byte >= ' ')
+}
+
+// Each word is a record.
+fn reported(expected: Str, yours: Str, ending: Ending) -> Text {
+  var relay = Relay.new(is_practice: true)
+  for record in expected.words() { relay.teacher_wrote(copy record.bytes) }
+  relay.teacher_finished()
+  for record in yours.words() { relay.learner_wrote(copy record.bytes) }
+  relay.learner_ended(ending)
+  program = Program { command: "cat", folder: "." }
+  step = Step { title: "Copy", learner: "Ana", program, understudy: program }
+  report(step, Attempt.new(relay, Quota {}, 0, [])).text
+}
+
+test "a report shows each kind of mistake" {
+  expect reported("1 2 3 4 5 6 7", "1 x 3 5 6 6 7", :exited(0)) == """
+    Ana's practice of "Copy"
+    Right: 5 of 7. Wrong: 1. Missing: 1. Extra: 1.
+    Credit in class: 1.
+    Record 2 was wrong.
+      expected: "2"
+      yours:    "x"
+                 ^
+    Record 4 was missing.
+      expected: "4"
+    Your record 6 was extra.
+      yours:    "6"
+
+    """
+}
+
+test "a report lists five mistakes, and counts the rest" {
+  fifth = "Record 5 was missing.\n  expected: \"a\"\n"
+  (count, rest) = each((5, ""), (6, "And 1 more.\n"), (1005, "And 1,000 more.\n"))
+  expect reported("a ".repeat(count), "", :exited(0)).ends_with(fifth + rest)
+}
+
+test "right records leave nothing to fix only if the ending is clean" (ending: Ending) {
+  last = if ending is :exited(0) { "There's nothing to fix." } else { "It {ending.describe()}." }
+  expect reported("a", "a", ending).ends_with("Credit in class: 1.\n{last}\n")
+}
+
+test "a report speaks of a buffer just when a program was cut off with any record missing" (
+  ending: Ending,
+) {
+  (yours, is_missing) =
+    each(("a", true), ("b", true), ("a b", false), ("a x", false), ("a b c", false))
+  text = reported("a b", yours, ending).replace(ending.describe(), "")
+  expect text.contains("may have got further, if it was holding printed records in a buffer")
+    == (is_missing and ending is :hung | :killed(_))
 }

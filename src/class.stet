@@ -33,6 +33,11 @@ pub fn load(folder: Path) -> List<Step> {
   settings.json_file<Roster>("{folder}/class.json").steps.map(entry => entry.step_in(folder))
 }
 
+// The position of a learner's step. Their name may be in any capitals.
+pub fn find_learner(steps: [Step], name: Str) -> Size? {
+  steps.find_where(step => unicode.name_key(step.learner) == unicode.name_key(name))
+}
+
 // The same step, in another folder that's laid out as a class's.
 pub fn Step.in_class(self, folder: Path) -> Step {
   (command, understudy) = (@program.command, @understudy.command)

@@ -19,11 +19,13 @@ pub fn is_worth_seeking(input: [Record], in_class: Turn) -> Bool {
 
 // Returns none if the mistake wasn't seen on anything less than the whole input.
 pub fn find(scratch: Scratch, input: [Record], in_class: Turn, limits: Limits) -> Example? {
+  require scratch.steps.size == 1
+
   // An example has really been run, and got the same verdict as in class. If the learner's program
   // missed a record in class then it misses one there, and not otherwise.
   claim if result is some(small) {
     any chain.rerun(tried, records, _, _) returned outcome {
-      identical(tried, scratch.step)
+      identical(tried, scratch.steps[0])
         and records == small.input
         and outcome is some(turn)
         and turn.relay.verdict == in_class.relay.verdict
@@ -33,7 +35,7 @@ pub fn find(scratch: Scratch, input: [Record], in_class: Turn, limits: Limits) -
     }
   }
 
-  claim before chain.rerun(tried, _, _, _) { identical(tried, scratch.step) }
+  claim before chain.rerun(tried, _, _, _) { identical(tried, scratch.steps[0]) }
   claim if result is not none { in_class.relay.verdict is :mistaken(_) }
   claim never uses Stdout
   claim never uses Log
@@ -53,7 +55,7 @@ pub fn find(scratch: Scratch, input: [Record], in_class: Turn, limits: Limits) -
     if Clock.monotonic() >= deadline or tasks.is_canceled() { return :give_up }
 
     // If the teacher's version refuses these records, they aren't a correct input.
-    turn = chain.rerun(scratch.step, candidate, limits, allowance) else return :reject
+    turn = chain.rerun(scratch.steps[0], candidate, limits, allowance) else return :reject
     if not is_same_mistake(turn, in_class, scratch.root) { return :reject }
     smallest = Example { input: copy candidate, expected: turn.relay.expected }
     :accept

@@ -1,13 +1,16 @@
-// understudy CLASS [RECEIPTS] [--patience DURATION] [--memory SIZE]
+// understudy CLASS [RECEIPTS] [--practice NAME] [--patience DURATION] [--memory SIZE]
 //
 // Runs the receipts through the learners' programs, with the teacher's versions standing by.
 import cli
+import exec
 import io
 import settings
 import sockets
 import system
 import tasks
 import unix
+import ./advice
+import ./attempt { Attempt }
 import ./chain
 import ./class { Step }
 import ./display { Credit }
@@ -20,6 +23,7 @@ import ./scratch
 data Options {
   class: cli.File,          // the folder that has class.json, teacher/ and learners/
   receipts: cli.File?,      // the first step's input, if it isn't standard input
+  practice: Text?,          // run only this learner's program, and show its mistakes
   patience: Patience = 3s,  // how long a learner's program may keep the class waiting
   memory: Memory = "1G",    // the most that a learner's program may allocate, such as 500M
 }
@@ -31,6 +35,7 @@ fn bytes_of(size: Str) -> Int? { settings.SizeBase.binary.parse_size(size) }
 
 Options is cli.Cli {
   class as "CLASS", receipts as "RECEIPTS"
+  practice as "--practice NAME"
   patience as "--patience DURATION"
   memory as "--memory SIZE"
 }
@@ -43,6 +48,7 @@ table Failure       | exit_code: u8 {
   understudy_failed | 1
   bad_setup         | 2
   output_lost       | 3
+  something_to_fix  | 4
 }
 
 fn report(failure: Failure, message: Str) -> u8 {
@@ -60,6 +66,10 @@ fn report_understudy(steps: [Step], failure: chain.UnderstudyFailed) -> u8 {
   for line in failure.errors.utf8_lossy().lines() { io.print_error(line) }
   what = "the teacher's version of \"{steps[failure.step].title}\" {failure.ending.describe()}"
   report(:understudy_failed, "{what}, so nobody was judged")
+}
+
+fn report_out_of_files() -> u8 {
+  report(:bad_setup, "this class needs more open files than ulimit -n allows")
 }
 
 fn show(steps: [Step], turns: [chain.Turn]) {
@@ -110,7 +120,7 @@ fn add_examples(
     if not example.is_worth_seeking(input, turns[at]) { return true }
 
     // Without a copy to run in, the note keeps the whole input as its example.
-    found = scratch.with_copy(class_folder, steps[at], copied => {
+    found = scratch.with_copy(class_folder, steps[at..=at], copied => {
       example.find(copied, input, turns[at], limits)
     }) catch _ {
       none
@@ -134,9 +144,65 @@ fn tell(news: Str) {
   if Terminal.is_terminal(:error) { io.print_error(news) }
 }
 
+// The programs' error messages name the class's own files, since the copy is gone by then.
+fn attempt_in_copy(
+  class_folder: Path,
+  steps: [Step],
+  receipts: [Record],
+  limits: chain.Limits,
+) -> Attempt? {
+  scratch.with_copy(class_folder, steps, copied => {
+    finished = chain.practice(copied.steps, receipts, limits) catch chain.UnderstudyFailed(e) {
+      fail chain.UnderstudyFailed { ..e, errors: e.errors.replace(copied.root, "") }
+    }
+
+    var attempt = finished else return none
+    attempt.errors = attempt.errors.replace(copied.root, "")
+    attempt
+  })
+}
+
+// This takes no lock, since it shares no file with the class or with another practice.
+fn practice(options: Options, steps: [Step], name: Str) -> u8 {
+  at = class.find_learner(steps, name)
+    else return report(:bad_setup, "this class has no learner named \"{name}\"")
+
+  receipts = read_receipts(options.receipts) catch e { return report(:bad_setup, "{e}") }
+
+  // The signal is put off until the copy of the class has been removed.
+  (finished, received) = sockets.until_signal([:int, :term, :hup], 5s, () => {
+    attempt_in_copy(options.class.path(), steps[..=at], receipts, options.limits()) catch e {
+      if not tasks.is_canceled() { fail e }
+      none
+    }
+  }) catch e {
+    return match e {
+      chain.UnderstudyFailed(failure) => report_understudy(steps, failure)
+      chain.OutOfFiles(_) => report_out_of_files()
+      io.Error(_) | exec.RunError(_) =>
+        report(:bad_setup, "the class couldn't be copied to practice in: {e}")
+    }
+  }
+
+  if received is some(signal) { Signals.exit_with_signal(signal) }
+  show_report(steps[at], finished else panic("only a signal cancels a practice"))
+}
+
+fn show_report(step: Step, attempt: Attempt) -> u8 {
+  shown = advice.report(step, attempt)
+  io.write_stdout(shown.text) catch e {
+    return report(:output_lost, "the report is incomplete: {e}")
+  }
+
+  if not attempt.errors.is_empty() { io.print_error(advice.last_errors(attempt.errors)) }
+  if shown.is_flawless { 0 } else { Failure.something_to_fix.exit_code }
+}
+
 fn main() -> u8 {
   options = cli.read<Options>("understudy") catch e { return cli.report(e) }
   steps = class.load(options.class.path()) catch e { return report(:bad_setup, "{e}") }
+  if options.practice is some(name) { return practice(options, steps, name) }
+
   receipts = read_receipts(options.receipts) catch e { return report(:bad_setup, "{e}") }
   notes_folder: Path = "{options.class.path()}/notes"
   _lock = notes.claim_folder(notes_folder) catch e {
@@ -150,8 +216,7 @@ fn main() -> u8 {
   turns = chain.run(steps, receipts, limits) catch e {
     return match e {
       chain.UnderstudyFailed(failure) => report_understudy(steps, failure)
-      chain.OutOfFiles(_) =>
-        report(:bad_setup, "this class needs more open files than ulimit -n allows")
+      chain.OutOfFiles(_) => report_out_of_files()
     }
   }
 

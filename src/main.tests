@@ -87,8 +87,10 @@ test "a teacher's version that fails ends the run" {
     answer("ana", tidied)
     for command in ["sum", "bia"] { answer(command, budget) }
     message = "the teacher's version of \"Tidy\" stopped with exit code 4, so nobody was judged"
-    expect run_command("night", input: receipts)
-      == CommandResult { exit_code: 1, stderr: "no prices\nunderstudy: {message}\n" }
+    expect run_command(
+      each("night", "night --practice Ana", "night --practice Bia"),
+      input: receipts,
+    ) == CommandResult { exit_code: 1, stderr: "no prices\nunderstudy: {message}\n" }
   })
 }
 
@@ -191,5 +193,56 @@ test "a class can't be run twice at once" {
     expect run_command("night receipts")
       == CommandResult { exit_code: 2, stderr: "understudy: this class is already running\n" }
     expect first.wait_for_exit(1m) == 0
+  })
+}
+
+test "a practice gives the class's credit, and has nothing to fix just when the note has nothing" {
+  with_class(() => {
+    answer_as_teacher()
+    answer("bia", budget)
+    case = each(Case.all)
+    play("ana", [:read_to_end, :stdout(case.output)], code: case.code)
+    result = run_command("night receipts --practice ANA")
+    expect result.stdout.contains("\nCredit in class: {case.credit}.\n")
+    expect not Exec.calls.any(words => words.has("sum") or words.has("bia"))
+    expect read_file("night/notes/Ana/note.txt") is none
+
+    expect run_command("night receipts").stdout == display_for(case.credit)
+    note = read_file("night/notes/Ana/note.txt") else panic("there's no note")
+    is_flawless = note.ends_with("There's nothing to fix.\n")
+    expect result.stdout.ends_with("There's nothing to fix.\n") == is_flawless
+    expect result.exit_code == if is_flawless { 0 } else { 4 }
+  })
+}
+
+test "a practice shows the last of the program's errors, made safe, and none of the teacher's" {
+  with_class(() => {
+    play("tidy", [:stdout(tidied), :stderr("secret\n")])
+    play("ana", [:stdout(tidied), :stderr("x".repeat(5000) + "\n\u{1b}[31mred\r!\n")])
+    result = run_command("night receipts --practice Ana")
+    [heading, long, last] = result.stderr.lines() else panic("there should be three lines")
+    expect heading == "Its last error messages were:" and long == "  " + "x".repeat(4096 - 12)
+    expect last.ends_with(`red\r!`) and last.bytes.all(byte => byte >= ' ')
+  })
+}
+
+test "a practice runs nothing for an unknown name, or without room for a copy of the class" {
+  with_class(() => {
+    write_file("night/photo", "x".repeat(200_000))
+    main_host().edit_disk(disk => disk.free_bytes = 100_000)
+    (name, message) = each(("Zeca", "no learner named \"Zeca\""), ("Ana", "couldn't be copied"))
+    result = run_command("night receipts --practice {name}")
+    expect result.exit_code == 2 and result.stdout == "" and result.stderr.contains(message)
+    expect Exec.calls.is_empty()
+  })
+}
+
+test "a report that can't be written gives exit code 3" {
+  with_class(() => {
+    answer_as_teacher()
+    play("ana", [:sleep(1s), :stdout(each(tidied, "x\n"))])
+    running = start_command("night receipts --practice Ana")
+    running.close_output()
+    expect running.wait_for_exit(1m) == 3
   })
 }

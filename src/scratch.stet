@@ -11,17 +11,18 @@ import system
 import unix
 import ./class { Step }
 
-// A step whose programs run in a copy. They see `root` at the start of their folders' full paths.
-pub type Scratch { pub readonly step: Step, pub readonly root: Text }
+// Steps whose programs run in a copy. They see `root` at the start of their folders' full paths.
+pub type Scratch { pub readonly steps: List<Step>, pub readonly root: Text }
 
 // The folder that stands for /. `path` is its full path, and `class` is the real class's.
 data Root { folder: io.Folder, path: Text, class: Text }
 
 // Makes the copy in the class's notes/, and removes it once `use` returns.
-pub fn with_copy<T: Owned>(class: Path, step: Step, use: fn(Scratch) -> T) -> T {
+pub fn with_copy<T: Owned, E>(class: Path, steps: [Step], use: fn(Scratch) -> T fails E) -> T {
   claim never uses Stdout except [use]
 
   notes: Path = "{class}/notes"
+  if not io.exists(notes) { io.make_private_folders(notes) }
   file_changes.with_temp_folder_in(notes, (name, _) => {
     top: Path = "{notes}/{name}"
     root = Root {
@@ -39,7 +40,7 @@ pub fn with_copy<T: Owned>(class: Path, step: Step, use: fn(Scratch) -> T) -> T 
       }
     }
 
-    use(Scratch { step: step.in_class(copied.any_links()), root: root.path })
+    use(Scratch { steps: steps.map(step => step.in_class(copied.any_links())), root: root.path })
   })
 }
 

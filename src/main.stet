@@ -184,7 +184,11 @@ fn practice(options: Options, steps: [Step], name: Str) -> u8 {
     }
   }
 
-  if received is some(signal) { Signals.exit_with_signal(signal) }
+  if received is some(signal) {
+    Signals.exit_with_signal(signal)
+    return signal.exit_code()
+  }
+
   show_report(steps[at], finished else panic("only a signal cancels a practice"))
 }
 

@@ -48,26 +48,39 @@ fn Root.copy_class(self, from: Path, to: Path) {
   io.make_folders(to, durable: false)
 
   // The learners' notes may be large, and are still being written.
-  for entry in io.walk(from, below => not below.starts_with("notes/"), skip_if_denied) {
+  for entry in io.walk(from, below => not below.starts_with("notes/"), skip_if_unreadable) {
     copied = to.inside(entry.name) else fail io.error(entry.path, :invalid)
-    match entry.stat.kind {
-      :folder => io.make_folders(copied, durable: false)
-      :file => file_details.copy_with_times(entry.path, copied, durable: false) catch e {
-        skip_if_denied(entry.name, e)
-      }
-      :link => {
-        target = system.decode_file_name(file_details.link_target(entry.path))
-        @copy_link("{@class}/{entry.name}", target)
-      }
-      :pipe => file_details.make_pipe(copied, 0o600)
-      :socket | :char_device | :block_device | :unknown => {}
-    }
+    @copy_entry(entry, copied) catch io.Error(e) { skip_if_unreadable(entry.name, e) }
   }
 }
 
-// The programs can't read such a file either.
-fn skip_if_denied(_name: Str, failure: io.Error) {
-  if failure.reason is not :denied { fail failure }
+// The programs can't read such a file either. One goes missing if the running class removes it.
+fn skip_if_unreadable(_name: Str, failure: io.Error) {
+  if failure.reason is not :denied | :missing { fail failure }
+}
+
+fn Root.copy_entry(self, entry: io.WalkEntry, to: Path) {
+  match entry.stat.kind {
+    :folder => io.make_folders(to, durable: false)
+    :file => copy_file(entry.path, to)
+    :link => {
+      target = system.decode_file_name(file_details.link_target(entry.path))
+      @copy_link("{@class}/{entry.name}", target)
+    }
+    :pipe => file_details.make_pipe(to, 0o600)
+    :socket | :char_device | :block_device | :unknown => {}
+  }
+}
+
+// The running class may keep writing to a file. Then it's copied as a program would read it.
+fn copy_file(from: Path, to: Path) {
+  file_details.copy_with_times(from, to, durable: false) catch io.Error { reason: :busy, .. } {
+    (original, copied) = (io.open(from), io.create_new(to, none))
+    _ = file_details.copy_permissions(original, copied)
+
+    // This is only busy if the file has become shorter.
+    original.read_with(chunk => copied.add(chunk)) catch io.Error { reason: :busy, .. } {}
+  }
 }
 
 // A link may come back into the class, or above it, by way of links in other folders. Those aren't

@@ -1,5 +1,5 @@
 #!/bin/sh
-# Writing the notes, and searching for their examples, leaves the class's other files alone.
+# Writing the notes, searching for their examples and practicing all leave the class's other files alone.
 set -eu
 . "$(dirname "$0")/common.sh"
 
@@ -76,7 +76,7 @@ describe_class() {
     -type f -exec cksum {} \;
 }
 
-expect_unchanged() { describe_class | diff before - || fail "the search changed the class by: $1"; }
+expect_unchanged() { describe_class | diff before - || fail "the class was changed by: $1"; }
 
 for harm in 'echo > new' 'echo >> ../kept/budget' 'echo > ../learners/ana/new' 'rm -rf ../kept' \
   'chmod 777 ../kept' 'touch ../class.json' 'echo > hard' 'echo > relative' 'echo > absolute' \
@@ -90,6 +90,11 @@ for harm in 'echo > new' 'echo >> ../kept/budget' 'echo > ../learners/ana/new' '
   echo 7 | cmp - class/notes/ana/example-input.txt || fail "no small example was found after: $harm"
   [ "$(ls -A class/notes | xargs)" = 'ana mine' ] || fail "the search left files after: $harm"
   [ ! -s err ] || fail "the class saw: $(cat err)"
+
+  seq 6 8 | run_class 4 --practice ana
+  expect_text out 'Right: 2 of 3. Wrong: 1.'
+  expect_unchanged "$harm, in a practice"
+  [ "$(ls -A class/notes | xargs)" = 'ana mine' ] || fail "a practice left files after: $harm"
 done
 
 for signal in TERM KILL; do
@@ -105,4 +110,21 @@ for signal in TERM KILL; do
   expect_text class/notes/ana/note.txt 'Its input is in input.txt'
   [ "$signal" = KILL ] || [ "$(ls -A class/notes | xargs)" = 'ana mine' ] ||
     fail "SIG$signal left files behind"
+done
+
+for signal in INT TERM HUP KILL; do
+  rm -f "$top/practicing"
+  furnish "echo > ../kept/budget; echo > ../notes/mine; echo \$\$ > $top/practicing; sleep 100"
+  env --default-signal "$PROGRAM" class /dev/null --practice ana --patience 1m > out 2>&1 &
+  runner=$!
+  eventually test -s "$top/practicing"
+  kill -"$signal" "$runner"
+  code=0
+  wait "$runner" 2> /dev/null || code=$?
+  [ "$(kill -l "$code")" = "$signal" ] || fail "a practice that got SIG$signal exited with $code"
+  eventually is_gone "$top/practicing"
+  expect_unchanged "SIG$signal in a practice"
+  expect_text class/notes/mine s/7/x/
+  [ ! -s out ] || fail "a practice that got SIG$signal said: $(cat out)"
+  [ "$signal" = KILL ] || [ "$(ls -A class/notes)" = mine ] || fail "SIG$signal left files behind"
 done

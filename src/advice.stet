@@ -15,7 +15,11 @@ const context_bytes = 80
 
 const listed_records = 12
 
-pub fn note(step: Step, turn: Turn, limits: Limits, example: Example? = none) -> Text {
+// How the class was run, so that a note can say how to do the same. The paths are full ones, and
+// `receipts` is none unless they came from a named file. `memory` is the limit as it was typed.
+pub data Lesson { class: Text, receipts: Text?, limits: Limits, memory: Text }
+
+pub fn note(step: Step, turn: Turn, lesson: Lesson, example: Example? = none) -> Text {
   relay = turn.relay
   records = relay.expected.size.with_noun("record", "records")
   opening = "{step.learner}, your program for \"{step.title}\""
@@ -25,8 +29,22 @@ pub fn note(step: Step, turn: Turn, limits: Limits, example: Example? = none) ->
   """
     {opening} is credited with {relay.credited.with_commas()} of {records}.
 
-    {explain(mistake, turn, limits.patience)}
-    {how_to_repeat(shell_line(step, limits), example)}
+    {explain(mistake, turn, lesson.limits.patience)}
+    {how_to_practice(step.learner, lesson)}
+    {how_to_repeat(shell_line(step, lesson.limits), example)}
+    """
+}
+
+fn how_to_practice(learner: Str, lesson: Lesson) -> Text {
+  operands = shlex.join([lesson.class, lesson.receipts else "RECEIPTS"])
+  option = if learner.starts_with("-") { "--practice=" } else { "--practice " }
+  limits = shlex.join(["--patience", "{lesson.limits.patience}", "--memory", lesson.memory])
+  blank = if lesson.receipts is none { ", where RECEIPTS is a file of receipts" } else { "" }
+  """
+    To see all of your program's mistakes, or to check a fix, practice with this{blank}:
+
+      understudy {operands} {option}{shlex.quote(learner)} {limits}
+
     """
 }
 

@@ -9,7 +9,7 @@ import sockets
 import system
 import tasks
 import unix
-import ./advice
+import ./advice { Lesson }
 import ./attempt { Attempt }
 import ./chain
 import ./class { Step }
@@ -42,6 +42,22 @@ Options is cli.Cli {
 
 fn Options.limits(self) -> chain.Limits {
   chain.Limits { patience: @patience, memory: bytes_of(@memory) else panic("a Memory is a size") }
+}
+
+fn Options.lesson(self) -> Lesson {
+  // A class can run even if its full path can't be found, as below a folder that's closed to us.
+  folder = io.real_path(@class.path()) catch _ { @class.path().display() }
+  receipts = if @receipts is some(file) { lasting_path(file.path()) } else { none }
+  Lesson { class: folder, receipts, limits: @limits(), memory: @memory }
+}
+
+// There's none for a pipe, or for a file that has been removed, as a shell's here-document has.
+fn lasting_path(file: Path) -> Text? {
+  {
+    if io.stat(file)?.kind == :file { io.real_path(file) } else { none }
+  } catch _ {
+    none
+  }
 }
 
 table Failure       | exit_code: u8 {
@@ -92,12 +108,12 @@ fn save_notes(
   steps: [Step],
   receipts: [Record],
   turns: [chain.Turn],
-  limits: chain.Limits,
+  lesson: Lesson,
 ) -> Bool {
   var are_all_saved = true
   for at, step in steps {
     input = chain.input_of_step(at, receipts, turns)
-    notes.save(folder, step, input, turns[at], limits) catch e {
+    notes.save(folder, step, input, turns[at], lesson) catch e {
       _ = report(:output_lost, "{step.learner}'s note wasn't saved: {e}")
       are_all_saved = false
     }
@@ -113,7 +129,7 @@ fn add_examples(
   steps: [Step],
   receipts: [Record],
   turns: [chain.Turn],
-  limits: chain.Limits,
+  lesson: Lesson,
 ) -> Bool {
   are_saved = tasks.map_index(steps.size, max_tasks: Process.cpu_count(), at => {
     input = chain.input_of_step(at, receipts, turns)
@@ -121,14 +137,14 @@ fn add_examples(
 
     // Without a copy to run in, the note keeps the whole input as its example.
     found = scratch.with_copy(class_folder, steps[at..=at], copied => {
-      example.find(copied, input, turns[at], limits)
+      example.find(copied, input, turns[at], lesson.limits)
     }) catch _ {
       none
     }
 
     small = found else return true
     if tasks.is_canceled() { return true }
-    notes.add_example(folder, steps[at], turns[at], limits, small) catch e {
+    notes.add_example(folder, steps[at], turns[at], lesson, small) catch e {
       _ = report(:output_lost, "{steps[at].learner}'s example wasn't saved: {e}")
       return false
     }
@@ -216,8 +232,8 @@ fn main() -> u8 {
     )
   }
 
-  limits = options.limits()
-  turns = chain.run(steps, receipts, limits) catch e {
+  lesson = options.lesson()
+  turns = chain.run(steps, receipts, lesson.limits) catch e {
     return match e {
       chain.UnderstudyFailed(failure) => report_understudy(steps, failure)
       chain.OutOfFiles(_) => report_out_of_files()
@@ -226,7 +242,7 @@ fn main() -> u8 {
 
   // The search for examples takes a while, so the class doesn't wait for it, and the notes are
   // already of use if it's interrupted.
-  are_notes_saved = save_notes(notes_folder, steps, receipts, turns, limits)
+  are_notes_saved = save_notes(notes_folder, steps, receipts, turns, lesson)
   show(steps, turns) catch e {
     return report(:output_lost, "the display is incomplete: {e}")
   }
@@ -235,7 +251,7 @@ fn main() -> u8 {
 
   // The signal is put off until the copies of the class have been removed.
   (are_examples_saved, received) = sockets.until_signal([:int, :term, :hup], 5s, () => {
-    add_examples(options.class.path(), notes_folder, steps, receipts, turns, limits)
+    add_examples(options.class.path(), notes_folder, steps, receipts, turns, lesson)
   })
 
   if received is some(signal) { Signals.exit_with_signal(signal) }

@@ -131,6 +131,10 @@ test "each learner's note is about their own program, and is replaced by the nex
       Its last error messages were:
         KeyError: 'bus'
 
+      To see all of your program's mistakes, or to check a fix, practice with this:
+
+        understudy /here/night /here/receipts --practice Bia --patience 3s --memory 1G
+
       Its input is in input.txt, and the right output is in expected.txt. To try it again, copy them
       to your folder and run:
 

@@ -1,8 +1,8 @@
 // The class's notes/ folder, which has a private folder for each learner.
 import file_details
 import io
-import ./advice
-import ./chain { Limits, Turn }
+import ./advice { Lesson }
+import ./chain { Turn }
 import ./class { Step }
 import ./example { Example }
 import ./lines { Record }
@@ -21,7 +21,7 @@ pub fn claim_folder(notes: Path) -> io.Lock {
 
 // Replaces what an earlier run left for this learner. note.txt is removed first and saved last, so
 // the files that it speaks of are always there.
-pub fn save(notes: Path, step: Step, input: [Record], turn: Turn, limits: Limits) {
+pub fn save(notes: Path, step: Step, input: [Record], turn: Turn, lesson: Lesson) {
   // No file of the teacher's is removed or replaced.
   claim before io.Folder.remove(_, name, _) { own_files.has(name) }
   claim before write(_, name, _) { own_files.has(name) }
@@ -42,18 +42,18 @@ pub fn save(notes: Path, step: Step, input: [Record], turn: Turn, limits: Limits
     write(folder, "expected.txt", lines.join(turn.relay.expected))
   }
 
-  write(folder, "note.txt", advice.note(step, turn, limits))
+  write(folder, "note.txt", advice.note(step, turn, lesson))
 }
 
 // Adds a small example to the note that `save` has left.
-pub fn add_example(notes: Path, step: Step, turn: Turn, limits: Limits, small: Example) {
+pub fn add_example(notes: Path, step: Step, turn: Turn, lesson: Lesson, small: Example) {
   claim before write(_, name, _) { own_files.has(name) }
   claim never uses files except [open_private, write]
 
   folder = open_private(notes, step.learner)
   write(folder, "example-input.txt", lines.join(small.input))
   write(folder, "example-expected.txt", lines.join(small.expected))
-  write(folder, "note.txt", advice.note(step, turn, limits, small))
+  write(folder, "note.txt", advice.note(step, turn, lesson, small))
 }
 
 // The teacher may have made the folder. If it's a link this fails, since that could lead anywhere.

@@ -1,11 +1,13 @@
 import file_details
 import system { FakeDisk }
+import ./chain { Limits }
 import ./class { Program }
 import ./relay { Relay }
 
 with Fs, Disk, FileInfo, FileControl = FakeDisk.new()
 
 const limits = Limits { patience: 3s, memory: 1 << 30 }
+const lesson = Lesson { class: "/night", receipts: none, limits, memory: "1G" }
 
 fn anas_step() -> Step {
   program = Program { command: "cat", folder: "." }
@@ -31,9 +33,9 @@ fn run_class(outcome: Outcome) {
   if outcome is :right { relay.learner_wrote(record) }
   relay.learner_ended(:exited(0))
   turn = Turn { relay, errors: [], unfinished: [] }
-  save("notes", anas_step(), [record], turn, limits)
+  save("notes", anas_step(), [record], turn, lesson)
   if outcome is :small_example {
-    add_example("notes", anas_step(), turn, limits, Example { input: [record], expected: [record] })
+    add_example("notes", anas_step(), turn, lesson, Example { input: [record], expected: [record] })
   }
 }
 

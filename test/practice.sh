@@ -112,3 +112,22 @@ END
 diff -r before class
 [ ! -e ran ] || fail "a classmate's program ran"
 [ ! -s err ] || fail "the learner saw: $(cat err)"
+
+# A note's line starts a practice from any folder, with the class's receipts and limits.
+understudy() { "$PROGRAM" "$@"; }
+seq 3 > "week 1"
+for patience in 2500ms 90s 1h; do
+  new_class
+  add_step -Zé 'ulimit -d; cat' cat
+  run_class 0 'week 1' --patience "$patience" --memory 100M
+  line=$(grep -e --practice class/notes/-Zé/note.txt)
+  (cd class/learners/-Zé; eval "$line") > out || :
+  expect_text out 'Right: 3 of 3. Wrong: 0. Missing: 0. Extra: 1.'
+  expect_text out 'yours:    "102400"'
+done
+
+for receipts in '' /dev/stdin; do
+  seq 3 | run_class 0 $receipts
+  expect_text class/notes/-Zé/note.txt 'where RECEIPTS is'
+  expect_text class/notes/-Zé/note.txt ' RECEIPTS --practice='
+done

@@ -64,7 +64,7 @@ fn search(learner: Script, teacher: Script, teacher_in_class: Script = right) ->
   in_class = chain.run([step], input, limits)[0]
   Exec.register("find", Script {})
   io.make_folders("night/notes")
-  scratch.with_copy("night", [step], copied => find(copied, input, in_class, limits))
+  scratch.with_copy("night", [step], :search, copied => find(copied, input, in_class, limits))
 }
 
 test "a part that shows the same mistake is the example" {

@@ -53,11 +53,9 @@ fn Options.lesson(self) -> Lesson {
 
 // There's none for a pipe, or for a file that has been removed, as a shell's here-document has.
 fn lasting_path(file: Path) -> Text? {
-  {
-    if io.stat(file)?.kind == :file { io.real_path(file) } else { none }
-  } catch _ {
-    none
-  }
+  stat = io.stat(file) catch _ { return none }
+  if stat?.kind != :file { return none }
+  io.real_path(file) catch _ { return none }
 }
 
 table Failure       | exit_code: u8 {
@@ -136,7 +134,7 @@ fn add_examples(
     if not example.is_worth_seeking(input, turns[at]) { return true }
 
     // Without a copy to run in, the note keeps the whole input as its example.
-    found = scratch.with_copy(class_folder, steps[at..=at], copied => {
+    found = scratch.with_copy(class_folder, steps[at..=at], :search, copied => {
       example.find(copied, input, turns[at], lesson.limits)
     }) catch _ {
       none
@@ -167,7 +165,7 @@ fn attempt_in_copy(
   receipts: [Record],
   limits: chain.Limits,
 ) -> Attempt? {
-  scratch.with_copy(class_folder, steps, copied => {
+  scratch.with_copy(class_folder, steps, :practice, copied => {
     finished = chain.practice(copied.steps, receipts, limits) catch chain.UnderstudyFailed(e) {
       fail chain.UnderstudyFailed { ..e, errors: e.errors.replace(copied.root, "") }
     }

@@ -17,8 +17,25 @@ pub type Scratch { pub readonly steps: List<Step>, pub readonly root: Text }
 // The folder that stands for /. `path` is its full path, and `class` is the real class's.
 data Root { folder: io.Folder, path: Text, class: Text }
 
+pub type Purpose = search | practice
+
+// Whether the copy has what's in a folder, which is named from the class's.
+fn Purpose.needs(self, folder: Str) -> Bool {
+  match self {
+    // The learners' notes may be large, and are still being written.
+    :search => not folder.starts_with("notes/")
+    // A program has to find all that it would in class, so only the copies themselves are left out.
+    :practice => not (folder.starts_with("notes/tmp-") and folder.ends_with("~"))
+  }
+}
+
 // Makes the copy in the class's notes/, and removes it once `use` returns.
-pub fn with_copy<T: Owned, E>(class: Path, steps: [Step], use: fn(Scratch) -> T fails E) -> T {
+pub fn with_copy<T: Owned, E>(
+  class: Path,
+  steps: [Step],
+  purpose: Purpose,
+  use: fn(Scratch) -> T fails E,
+) -> T {
   claim never uses Stdout except [use]
 
   notes: Path = "{class}/notes"
@@ -32,7 +49,7 @@ pub fn with_copy<T: Owned, E>(class: Path, steps: [Step], use: fn(Scratch) -> T 
     }
 
     copied = top.inside(root.class[1..]) else fail io.error(class, :invalid)
-    root.copy_class(class, copied)
+    root.copy_class(class, copied, purpose)
     for neighbor in neighbors_of(root.class) {
       match neighbor.link {
         some(target) => root.copy_link(neighbor.path, target)
@@ -44,11 +61,9 @@ pub fn with_copy<T: Owned, E>(class: Path, steps: [Step], use: fn(Scratch) -> T 
   })
 }
 
-fn Root.copy_class(self, from: Path, to: Path) {
+fn Root.copy_class(self, from: Path, to: Path, purpose: Purpose) {
   io.make_folders(to, durable: false)
-
-  // The learners' notes may be large, and are still being written.
-  for entry in io.walk(from, below => not below.starts_with("notes/"), skip_if_unreadable) {
+  for entry in io.walk(from, below => purpose.needs(below), skip_if_unreadable) {
     copied = to.inside(entry.name) else fail io.error(entry.path, :invalid)
     @copy_entry(entry, copied) catch io.Error(e) { skip_if_unreadable(entry.name, e) }
   }

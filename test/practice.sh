@@ -113,6 +113,14 @@ diff -r before class
 [ ! -e ran ] || fail "a classmate's program ran"
 [ ! -s err ] || fail "the learner saw: $(cat err)"
 
+# A program can read its author's notes, as it can in class, but can't change them.
+new_class
+add_step Ana 'cat ../../notes/Ana/prices; rm ../../notes/Ana/prices' 'echo 12'
+mkdir -p class/notes/Ana
+echo 12 > class/notes/Ana/prices
+run_class 0 /dev/null --practice Ana
+expect_text class/notes/Ana/prices 12
+
 # A note's line starts a practice from any folder, with the class's receipts and limits.
 understudy() { "$PROGRAM" "$@"; }
 seq 3 > "week 1"

@@ -3,7 +3,7 @@
 Joins beginners' small programs into one pipeline, on Linux. The teacher's version of each step runs beside the learner's on the same input, and takes over at the first record where the learner's is wrong, crashes or hangs. The class sees a finished budget, and each learner gets a private example to fix.
 
 ## Try it
-The runner needs `setsid`, from util-linux or BusyBox, and GNU's `find` and `realpath` to find small examples in a class that has links or uses files outside its folder. The sample class needs `python3`. Bruno's program loses a centavo, and Célia's loops forever.
+The runner needs `setsid`, from util-linux or BusyBox, and GNU's `find` and `realpath` to practice or find small examples in a class that has links or uses files outside its folder. The sample class needs `python3`. Bruno's program loses a centavo, and Célia's loops forever.
 
     stet release -o out/understudy
     out/understudy example example/receipts.txt
@@ -17,10 +17,12 @@ The budget is printed first, and then:
     3. Sort into kinds   Célia              9             5  ████████████░░░░░░░░
     4. Add up each week  Davi              13             0  ████████████████████
 
-Bruno's note shows the wrong record, and the one receipt that brings it about.
+Bruno's note shows the wrong record, and the one receipt that brings it about. He can check a fix by himself:
+
+    out/understudy example example/receipts.txt --practice Bruno
 
 ## Your own class
-    understudy CLASS [RECEIPTS] [--patience DURATION] [--memory SIZE]
+    understudy CLASS [RECEIPTS] [--practice NAME] [--patience DURATION] [--memory SIZE]
 
 | In the folder CLASS | What it's for |
 |-|-|
@@ -49,6 +51,35 @@ To find a small example, both versions of a step with a mistake are run again af
 
 This isn't a sandbox: the programs run with your rights. All records are kept in memory, and a million of them through six steps took about a second and 460 MB.
 
+## Practicing
+`--practice NAME` runs one learner's program, with the teacher's versions up to and including that step. NAME may be in any capitals, and a note with a mistake has the line to type. A report replaces the budget and the table:
+
+    Ana's practice of "Copy"
+    Right: 5 of 7. Wrong: 1. Missing: 1. Extra: 1.
+    Credit in class: 1.
+    Record 2 was wrong.
+      expected: "2"
+      yours:    "x"
+                 ^
+    Record 4 was missing.
+      expected: "4"
+    Your record 6 was extra.
+      yours:    "6"
+
+It shows the first five mistakes, and how the program ended if that wasn't cleanly. The program's last error messages go to standard error. The exit code is 0 if there's nothing to fix, and 4 if there is. It's 1 if a teacher's version failed, 2 if the practice couldn't start, and 3 if the report couldn't be written.
+
+There's no takeover, so the program goes on until it ends or hangs, with the same patience and memory as in class. It's stopped, as "wrote too much", once it passes twice the teacher's number of records plus 100, or 200 MiB. Only its whole records within those limits are compared. As in class, a program may pass 200 MiB for as long as all of its records are right.
+
+The two outputs are compared from the start, by this rule. **It's a guess at what the learner meant,** so a record that it calls wrong may really be one that's missing and another that's extra.
+- Two equal records count as one right.
+- Where they differ, it skips the fewest records, 20 at most from both outputs together, that bring two equal records level. On a tie it skips most evenly, and then more of the teacher's. Skipped records pair off in order as wrong. Those left over are missing (the teacher's) or extra (the learner's).
+- If there's no such skip, the pair counts as one wrong.
+- Once either output is used up, the rest of the other is missing or extra.
+
+A practice writes no notes. It runs in its own copy of the class's folder, which protects the same files as a search's does, and has the notes in it too. If the copy can't be made, nothing runs. Several practices and the class may run at once, and a file that the class is writing is copied as it's found. A program can tell the copy by its path, and because hard links and folders' permissions aren't kept.
+
+The slowest practice that was tried, with 5,000,000 records and 200 MiB all wrong, took 5 seconds and 1.6 GB.
+
 ## What's proved, and what's tested
 Proved for one step, given the records of its two programs in any order of arrival (src/relay.stet):
 - What the step hands on is always the start of the teacher's output, and only ever grows at its end. Once the teacher's version has finished and the learner's is judged, it's all of that output. So a takeover neither repeats nor skips a record.
@@ -63,6 +94,12 @@ Proved for the whole chain, whatever its programs do (src/chain.stet, src/feed.s
 - No way of ending a learner's program stops the run, and any unclean end of an understudy does. Finding out how a program ended is only tested.
 - Output stops the run just when it takes a teacher's version past one of its two limits.
 - The display begins with all the records of the teacher's version of the last step.
+
+Proved for a practice (src/relay.stet, src/attempt.stet, src/comparison.stet):
+- Its credit and verdict follow the rules above for one step, as the class's do, and the limits on output change neither. It finds nothing to fix just when that verdict has no mistake. That a program behaves the same in the copy, and printing the report and its exit code, are only tested.
+- The compared records are the first that were heard from the program, and all of them unless it wrote too much.
+- Each compared record, the learner's and the teacher's, is counted exactly once. It's counted as right only if both wrote it, and none is matched twice. Which skip is chosen, and which mistakes are listed, are only tested.
+- Of the steps that it's given, it starts only the teacher's versions and the last learner's program. Finding that step by name is only tested.
 
 Also proved:
 - A stream is cut at every line feed, wherever its chunks end. No byte is lost, repeated or moved, except that a CR at the end of a line is dropped. Records are joined with one line feed after each.
@@ -82,4 +119,5 @@ The rest is only tested, with simulated programs and with real ones:
 - the printed table, including that each row is the right learner's
 - the notes, their privacy, and that a note's line runs the program as the class did
 - that the search for a small example finds one, and comes to an end
-- that the search runs in a true copy of the class's folder, and leaves the real one alone
+- that the search and a practice run in a true copy of the class's folder, and leave the real one alone
+- where a practice's 200 MiB end, and that practices can run beside each other and the class

@@ -126,7 +126,7 @@ fn Root.make_link(self, link: Str, target: Str) {
 data Neighbor { path: Text, link: Text? }
 
 // The runner may read no folder but the class's, so `find` lists these. A program can't reach
-// what's left out, which may cost it a small example but harms nothing.
+// what's left out, which may cost it a small example or spoil its practice, but harms no file.
 fn neighbors_of(class: Str) -> List<Neighbor> {
   var way: List<Text> = ["/"], path = ""
   for name in class[1..].split('/') {

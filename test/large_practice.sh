@@ -25,8 +25,9 @@ expect_report "$(lines y); echo" "$(lines x)" 4 "$all_wrong" 'It wrote too much.
 expect_report "$(lines x '\r')" "$(lines x)" 0 'Credit in class: 204,800.' "There's nothing to fix."
 
 # A flood has to wait while the teacher's version is still running.
+watch="seq 10000; sleep 2; [ ! -e '$PWD/flooded' ] || { echo it got through >&2; exit 1; }"
 for flood in yes 'cat /dev/zero' 'yes "$(printf %60000s y)"'; do
-  expect_report "$flood | head -c 220000000 && touch '$PWD/flooded'" 'seq 10000; sleep 2' 4 \
+  rm -f flooded
+  expect_report "$flood | head -c 220000000 && touch '$PWD/flooded'" "$watch" 4 \
     'Right: 0 of 10,000.' 'It wrote too much.'
-  [ ! -e flooded ] || fail "the runner took all that $flood wrote"
 done

@@ -1,8 +1,7 @@
 # Notes
 
 ## Open questions
-- **Should a practice stop a program at 200 MiB if it has made no mistake?** A right program can pass that size where the teacher's doesn't, by ending its lines in CR LF. The class gives it full credit, so stopping it would break rule 10. Here it goes on for as long as it's right, which is at most about 5 MB more.
-- **Does rule 10 cover a program that's slow to start?** A learner's clock starts once the earlier steps have finished. In class, a classmate's slow or hung program puts that off, and a practice can't know by how much without running it. So a program that's silent for longer than the patience may be hung in a practice, and get away with it in class.
+- **May the steps take turns when there's a time limit?** A program that's waiting for a classmate's next record can't be told from one that's pausing. Counting that time would break rule 5. Leaving it out would give a learner who follows a slow classmate more than the limit, and more credit than in a practice, against rule 10. So here a step gets its input only once the step before has handed on all of it. The price is that several slow steps take the sum of their times, where they'd otherwise overlap.
 
 ## Rules that must always hold
 1. The class gets the finished budget that the teacher's versions would make, whatever any learner's program does.
@@ -20,9 +19,13 @@
 
 Rules 8 and 12 don't cover a file that a program names by an absolute path, or by way of a folder outside the class's.
 
+Rule 10 doesn't cover a program that's slow to start. A learner's clocks start once the earlier steps have finished, and in class a classmate's slow or hung program puts that off. So a program that's silent for longer than the patience, or slow before it first reads, may be hung in a practice and get away with it in class.
+
 ## Other rules
 - In class, a record is right if it's the same, byte for byte, as the teacher's at the same position. So `12.5` for `12.50` is wrong, and so are the right records in another order.
 - A program that works in silence past its patience is hung, even if it would have been right. That includes one that reads everything at once, as Python does with a small input.
+- The time limit runs while a learner's own understudy is still working, unlike the patience. But a program that has written more than 64 KiB is held back whenever it's ahead of its understudy, and that time doesn't count.
+- If the patience and the time limit run out together, it's the time limit that ended the program.
 - If a teacher's version fails, nothing is known to be right, so the run stops with no budget, no credit and no new notes.
 - A takeover is final. The learner's program is killed, and earns nothing for later records, even if they would have been right.
 - A line may end in LF or CR LF, and an empty line is a record. A last line with no ending counts only if its program then ends cleanly.
@@ -42,8 +45,9 @@ Rules 8 and 12 don't cover a file that a program names by an absolute path, or b
 - A run makes `notes/NAME/` private, even if the teacher made it. If that's a link or a file, or one of the five names in it is a folder with something inside, it's left alone and the note isn't saved. The notes of somebody who's no longer in class.json are left alone too.
 - A note has the last 4 KiB of the program's standard error. An understudy's is shown only if it fails.
 - The notes are kept off the class's screen, in files that only the user who ran the class can read. The learners' programs run as that same user, so this guards against accidents and not against snooping.
-- A note's line for practicing has the full paths of the class and the receipts, and the class's patience and memory. If the receipts didn't come from a named file, the learner is asked to fill one in.
-- A practicing program that passes a limit "wrote too much", even if it ended before it could be stopped. As for a teacher's version, line endings and a line that has been begun count towards the limits, and exactly that much is allowed.
+- A note's line for practicing has the full paths of the class and the receipts, and the class's patience, memory and any time limit. If the receipts didn't come from a named file, the learner is asked to fill one in.
+- A practicing program that passes a limit on its output "wrote too much", even if it ended before it could be stopped. As for a teacher's version, line endings and a line that has been begun count towards the limits, and exactly that much is allowed.
+- A practice doesn't stop a program at 200 MiB for as long as it has made no mistake, since the class would credit it. With CR LF endings that's at most about 5 MB more.
 - A record's number has no commas, in a report as in a note.
 - A practice shows the program's last error messages even if there's nothing to fix. Paths in them name the class's files, and not the copy's.
 - A practice makes an empty `notes/` if there's none, and leaves it, since another run may be using it by then.

@@ -15,6 +15,8 @@ const context_bytes = 80
 
 const listed_records = 12
 
+const time_limit_line = "It used up its time limit.\n"
+
 // How the class was run, so that a note can say how to do the same. The paths are full ones, and
 // `receipts` is none unless they came from a named file. `memory` is the limit as it was typed.
 pub data Lesson { class: Text, receipts: Text?, limits: Limits, memory: Text }
@@ -113,6 +115,8 @@ fn explain(mistake: Mistake, turn: Turn, patience: Duration) -> Text {
     if ending is :hung {
       text.add("Look for a loop that never ends,\n")
       text.add("or for work that takes more than {patience} without reading or writing.\n")
+    } else if ending is :out_of_time {
+      text.add(time_limit_line)
     }
   }
 
@@ -122,7 +126,7 @@ fn explain(mistake: Mistake, turn: Turn, patience: Duration) -> Text {
 
 // For a program that has ended with records missing.
 fn buffer_hint(ending: Ending) -> Text {
-  if ending is not :hung | :killed(_) { return "" }
+  if ending is not :hung | :out_of_time | :killed(_) { return "" }
   "It may have got further, if it was holding printed records in a buffer.\n"
 }
 
@@ -157,6 +161,7 @@ pub fn report(step: Step, attempt: Attempt) -> Report {
   if unlisted > 0 { text.add("And {unlisted.with_commas()} more.\n") }
   if attempt.ending is not :exited(0) { text.add("It {attempt.ending.describe()}.\n") }
   if found.missing > 0 { text.add(buffer_hint(attempt.ending)) }
+  if attempt.ending is :out_of_time { text.add(time_limit_line) }
   is_flawless = found.mistakes() == 0 and attempt.ending is :exited(0)
   if is_flawless { text.add("There's nothing to fix.\n") }
   Report { text, is_flawless }

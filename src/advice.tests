@@ -39,6 +39,18 @@ test "each other kind of mistake has its own words" {
     """
 }
 
+test "a note on a program that used up its time has no advice about loops" {
+  expect explained(["a"], [], :out_of_time) == """
+    It hung without writing record 1.
+      expected: "a"
+    It may have got further, if it was holding printed records in a buffer.
+    It used up its time limit.
+
+    """
+  expect explained(["a"], ["a"], :out_of_time)
+    == "It hung, with no records left to write.\nIt used up its time limit.\n"
+}
+
 test "a note speaks of a buffer just when a program was cut off with records missing" (
   ending: Ending,
 ) {
@@ -49,7 +61,7 @@ test "a note speaks of a buffer just when a program was cut off with records mis
   // The system's reason for not starting a program is quoted, and may say anything.
   text = explained(["a", "b"], yours.words().list(), ending).replace(ending.describe(), "")
   expect text.contains("may have got further, if it was holding printed records in a buffer")
-    == (is_missing and ending is :hung | :killed(_))
+    == (is_missing and ending is :hung | :out_of_time | :killed(_))
 }
 
 test "a long record is cut down to the part that differs" {
@@ -99,8 +111,19 @@ test "a report lists five mistakes, and counts the rest" {
 }
 
 test "right records leave nothing to fix only if the ending is clean" (ending: Ending) {
-  last = if ending is :exited(0) { "There's nothing to fix." } else { "It {ending.describe()}." }
+  last = match ending {
+    :exited(0) => "There's nothing to fix."
+    :out_of_time => "It hung.\nIt used up its time limit."
+    else => "It {ending.describe()}."
+  }
+
   expect reported("a", "a", ending).ends_with("Credit in class: 1.\n{last}\n")
+}
+
+test "the report on a program that used up its time is that of a hang, and one more line" {
+  yours = each("", "a", "a b", "x b c")
+  expect reported("a b", yours, :out_of_time)
+    == reported("a b", yours, :hung) + "It used up its time limit.\n"
 }
 
 test "a report speaks of a buffer just when a program was cut off with any record missing" (
@@ -110,5 +133,5 @@ test "a report speaks of a buffer just when a program was cut off with any recor
     each(("a", true), ("b", true), ("a b", false), ("a x", false), ("a b c", false))
   text = reported("a b", yours, ending).replace(ending.describe(), "")
   expect text.contains("may have got further, if it was holding printed records in a buffer")
-    == (is_missing and ending is :hung | :killed(_))
+    == (is_missing and ending is :hung | :out_of_time | :killed(_))
 }

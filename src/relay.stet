@@ -7,6 +7,7 @@ pub type Ending =
   | exited(Int)
   | killed(Int)
   | hung
+  | out_of_time
   | left_running
   | wrote_too_much
   | not_started(Text)
@@ -17,7 +18,7 @@ pub fn Ending.describe(self) -> Text {
     :exited(0) => "ended"
     :exited(code) => "stopped with exit code {code}"
     :killed(signal) => "was killed by signal {signal}"
-    :hung => "hung"
+    :hung | :out_of_time => "hung"
     :left_running => "ended while a process that it had started was still running"
     :wrote_too_much => "wrote too much"
     :not_started(reason) => "couldn't be started in its folder ({reason})"

@@ -40,7 +40,8 @@ pub fn note(step: Step, turn: Turn, lesson: Lesson, example: Example? = none) ->
 fn how_to_practice(learner: Str, lesson: Lesson) -> Text {
   operands = shlex.join([lesson.class, lesson.receipts else "RECEIPTS"])
   option = if learner.starts_with("-") { "--practice=" } else { "--practice " }
-  limits = shlex.join(["--patience", "{lesson.limits.patience}", "--memory", lesson.memory])
+  var limits = shlex.join(["--patience", "{lesson.limits.patience}", "--memory", lesson.memory])
+  if lesson.limits.time is some(time) { limits.add(" --time-limit {time}") }
   blank = if lesson.receipts is none { ", where RECEIPTS is a file of receipts" } else { "" }
   """
     To see all of your program's mistakes, or to check a fix, practice with this{blank}:

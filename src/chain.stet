@@ -33,12 +33,17 @@ const look_interval = 10ms
 // How far a learner's unfinished line may outgrow the right one before it's judged as it stands.
 const overrun_bytes = 64 << 10
 
+// A program can't be timed while it's held back, so one with a time limit may write this much
+// first.
+const head_start_bytes = 64 << 10
+
 // The most that an understudy may write, since the runner keeps all of it in memory.
 const max_understudy_records = 5_000_000
 const max_understudy_bytes = 200 << 20
 
-// `memory` is in bytes, and applies to the learners' programs.
-pub data Limits { patience: Duration, memory: Int } where patience > 0s
+// `memory` is in bytes. It and `time` apply only to the learners' programs.
+pub data Limits { patience: Duration, memory: Int, time: Duration? = none }
+  where patience > 0s and if time is some(limit) { limit > 0s }
 
 type Role = teacher | learner
 
@@ -92,6 +97,12 @@ type Chain {
     if key.step < @relays.size and each.idle.waited > 0s {
       (key.step == 0 or @relays[key.step - 1].is_output_complete())
         and (key.role is :teacher or @relays[key.step].has_all_expected)
+    }
+  }
+  // A time limit is only spent by a learner, and never while they could be waiting for input.
+  claim every key, each in @processes {
+    if key.step < @relays.size and each.total.waited > 0s {
+      key.role is :learner and (key.step == 0 or @relays[key.step - 1].is_output_complete())
     }
   }
 
@@ -228,6 +239,7 @@ fn Chain.advance(edit self) {
   }
 
   if Clock.monotonic() >= @next_look { @look_at_learners() }
+  for step in 0..@relays.size { @end_if_out_of_time(step) }
   for key in @processes.keys() { @end_if_hung(key) }
   for key in @processes.keys() {
     if key.role is :learner { @restrain_learner(key.step) }
@@ -241,6 +253,8 @@ fn Chain.restrain_learner(edit self, step: Size) {
   claim every Children<Key>.stop(_, stopped) returned _ {
     stopped == Key { step, role: :learner } and not @relays[step].is_listening()
   }
+
+  claim if not @relays[step].is_listening() { Children<Key>.stop called }
 
   key = Key { step, role: :learner }
   edit relay = @relays[step]
@@ -258,7 +272,9 @@ fn Chain.restrain_learner(edit self, step: Size) {
 
   if relay.is_listening() {
     may_be_flooding = (is_overrun or learner.quota.is_passed) and not relay.has_all_expected
-    @running.pause(key, :output, relay.is_learner_ahead() or may_be_flooding)
+    has_head_start = @limits.time is not none and learner.output_bytes <= head_start_bytes
+    learner.is_held_back = (relay.is_learner_ahead() and not has_head_start) or may_be_flooding
+    @running.pause(key, :output, learner.is_held_back)
   } else {
     @running.stop(key)
   }
@@ -270,7 +286,7 @@ fn Chain.wait(edit self) {
   var limit = if @tick < timer_resolution { 0s } else { @tick }
 
   // A look has to come by the timer. One that followed a program's output would find it awake.
-  if @processes.any((key, _) => key.role is :learner and @is_holding_up(key)) {
+  if @processes.any((key, _) => @is_timed(key) or (key.role is :learner and @is_holding_up(key))) {
     limit = min(limit, max(@next_look - began, timer_resolution))
   }
 
@@ -284,16 +300,20 @@ fn Chain.run_clocks(edit self, since: MonotonicTime) {
   waited = min(Clock.monotonic() - since, longest_tick)
   for key in @processes.keys() {
     if @is_holding_up(key) { @processes[key].idle.run(waited) }
+    if @is_timed(key) { @processes[key].total.run(waited) }
   }
 }
 
-// Finds out whether the learners who are keeping the class waiting have had a processor.
+// Finds out whether the learners whose clocks are running have had a processor.
 fn Chain.look_at_learners(edit self) {
   (began, work_before) = (Clock.monotonic(), scheduler.own_work())
   for key in @processes.keys() {
-    edit idle = @processes[key].idle
-    if key.role is :learner and idle.waited > 0s and @running.child(key) is some(child) {
-      idle.look(scheduler.usage_of(Exec.pid(child)))
+    is_idle = key.role is :learner and @processes[key].idle.waited > 0s
+    is_timed = @is_timed(key)
+    if (is_idle or is_timed) and @running.child(key) is some(child) {
+      usage = scheduler.usage_of(Exec.pid(child))
+      if is_idle { @processes[key].idle.look(usage) }
+      if is_timed { @processes[key].total.look(usage) }
     }
   }
 
@@ -312,6 +332,40 @@ fn Chain.is_holding_up(self, key: Key) -> Bool {
     :teacher => not relay.has_all_expected
     :learner => relay.has_all_expected and relay.is_listening()
   }
+}
+
+// Whether a program is spending its time limit, as it does unless it may be waiting for another.
+fn Chain.is_timed(self, key: Key) -> Bool {
+  @limits.time is not none
+    and key.role is :learner
+    and @is_input_complete(key.step)
+    and @relays[key.step].is_listening()
+    and not @processes[key].is_held_back
+}
+
+fn Chain.end_if_out_of_time(edit self, step: Size) {
+  spec was = (old @processes)[Key { step, role: :learner }]
+  spec has_run_out =
+    (old @limits).time is some(most) and max(was.total.counted, was.idle.counted) >= most
+
+  // A program is out of time once its limit is used up, and never before, nor without a limit.
+  claim if not has_run_out { identical(@relays, old @relays) }
+  claim if has_run_out { not @relays[step].is_listening() }
+
+  // It costs the learner none of their records.
+  claim @relays[step].written == (old @relays)[step].written
+  claim @relays[step].credited >= (old @relays)[step].credited
+
+  limit = @limits.time else return
+  learner = @processes[Key { step, role: :learner }]
+
+  // Both clocks are estimates, but the whole step is never shorter than its latest stretch.
+  overdue = max(learner.total.counted, learner.idle.counted) - limit
+  if overdue < 0s { return }
+
+  // Both may have run out since the last look.
+  was_patience_first = learner.idle.counted - @limits.patience > overdue
+  @relays[step].learner_ended(if was_patience_first { :hung } else { :out_of_time })
 }
 
 fn Chain.end_if_hung(edit self, key: Key) {

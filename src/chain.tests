@@ -1,5 +1,6 @@
 // These tests run a chain of scripted programs, in simulated time.
 import exec { FakeExec, FakeStreams, Script, ScriptStep, Scripts }
+import sim
 import system { FakeDisk }
 import unix { FakeProcess }
 import ./class { Program }
@@ -30,8 +31,9 @@ fn input_of(command: Str) -> Text {
   Exec.stdin_of(Exec.calls.find_where(words => words.has(command)) else panic("it never ran"))
 }
 
-fn judged(steps: [Step]) -> List<(Int, Verdict)> {
-  run(steps, [copy "r".bytes], limits).map(turn => (Int(turn.relay.credited), turn.relay.verdict))
+fn judged(steps: [Step], time: Duration? = none) -> List<(Int, Verdict)> {
+  turns = run(steps, [copy "r".bytes], Limits { ..limits, time })
+  turns.map(turn => (Int(turn.relay.credited), turn.relay.verdict))
 }
 
 const hung = Verdict.mistaken(:stopped(:hung))
@@ -189,8 +191,8 @@ test "whichever programs die or stall, there's a whole budget or none" {
   })
 }
 
-fn practiced(steps: [Step]) -> Attempt {
-  practice(steps, [copy "r".bytes], limits) else panic("nothing cancels it")
+fn practiced(steps: [Step], time: Duration? = none) -> Attempt {
+  practice(steps, [copy "r".bytes], Limits { ..limits, time }) else panic("nothing cancels it")
 }
 
 test "a practice runs no classmate's program, and agrees with the class" (plans: Plans) {
@@ -244,4 +246,49 @@ test "whichever programs die or stall, a practice compares only whole records" {
     expect lines.join(mine.expected) == "a1\na2\na3\n".bytes
     expect mine.yours == mine.expected[..mine.credit]
   })
+}
+
+const out_of_time = Verdict.mistaken(:stopped(:out_of_time))
+
+// Writes five records, with a pause after each.
+fn steady(pause: Duration) -> List<ScriptStep> {
+  var steps: List<ScriptStep> = [:read_to_end]
+  for number in 1..=5 { steps.extend([:stdout("{number}\n"), :sleep(pause)]) }
+  steps
+}
+
+test "a steady program is stopped at its time limit, and keeps its credit" {
+  began = Clock.monotonic()
+  expect judged([step_of("Ana", steady(2s), steady(0s))], time: 5s) == [(3, out_of_time)]
+  expect 5s <= Clock.monotonic() - began < 5100ms
+}
+
+test "whichever of the patience and the time limit runs out first ends the program" {
+  sim.set_max_delay(0ms)  // The understudy then takes no time, so both clocks start together.
+  (time, verdict) = each((1s, out_of_time), (3s, out_of_time), (3002ms, hung), (forever, hung))
+  expect judged([step_of("Ana", [hang], [:stdout("a\n")])], time) == [(0, verdict)]
+}
+
+test "a slow teacher's version has no time limit, and doesn't change the learner's" {
+  (pause, outcome) = each((900ms, (5, Verdict.flawless)), (2s, (3, out_of_time)))
+  teacher = each([ScriptStep.sleep(20s)] + steady(0s), steady(4s))
+  expect judged([step_of("Ana", steady(pause), teacher)], time: 5s) == [outcome]
+}
+
+test "a program spends none of its time limit while it's held back for its understudy" {
+  (pause, verdict) = each((20900ms, Verdict.flawless), (21100ms, out_of_time))
+  line = ScriptStep.stdout("b".repeat(head_start_bytes) + "\n")
+  expect judged([step_of("Ana", [line, :sleep(pause)], [:sleep(20s), line])], time: 1s)
+    == [(1, verdict)]
+}
+
+test "a program spends none of its time limit waiting for a processor" {
+  fake_proc.starve_children()
+  expect judged([step_of("Ana", steady(2s), steady(0s))], time: 100ms) == [(5, :flawless)]
+}
+
+test "a practice has the time limit after a mistake too" {
+  learner = [ScriptStep.stdout("x\n")] + steady(2s)
+  mine = practiced([step_of("Ana", learner, steady(each(0s, 4s)))], time: 3s)
+  expect lines.join(mine.yours) == "x\n1\n2\n".bytes and mine.ending is :out_of_time
 }

@@ -1,4 +1,5 @@
-// understudy CLASS [RECEIPTS] [--practice NAME] [--patience DURATION] [--memory SIZE]
+// understudy CLASS [RECEIPTS] [--practice NAME] [--patience DURATION] [--time-limit DURATION]
+//   [--memory SIZE]
 //
 // Runs the receipts through the learners' programs, with the teacher's versions standing by.
 import cli
@@ -21,14 +22,15 @@ import ./scratch
 
 // Runs a class's programs as one pipeline, with the teacher's versions as understudies.
 data Options {
-  class: cli.File,          // the folder that has class.json, teacher/ and learners/
-  receipts: cli.File?,      // the first step's input, if it isn't standard input
-  practice: Text?,          // run only this learner's program, and show its mistakes
-  patience: Patience = 3s,  // how long a learner's program may keep the class waiting
-  memory: Memory = "1G",    // the most that a learner's program may allocate, such as 500M
+  class: cli.File,         // the folder that has class.json, teacher/ and learners/
+  receipts: cli.File?,     // the first step's input, if it isn't standard input
+  practice: Text?,         // run only this learner's program, and show its mistakes
+  patience: Timeout = 3s,  // how long a learner's program may keep the class waiting
+  time_limit: Timeout?,    // the most time that a learner's program may take over its whole step
+  memory: Memory = "1G",   // the most that a learner's program may allocate, such as 500M
 }
 
-type Patience = Duration where it > 0s, "must be more than 0s"
+type Timeout = Duration where it > 0s, "must be more than 0s"
 type Memory = Text where bytes_of(it) is some(bytes) and bytes > 0, "must be a size, such as 500M"
 
 fn bytes_of(size: Str) -> Int? { settings.SizeBase.binary.parse_size(size) }
@@ -37,11 +39,13 @@ Options is cli.Cli {
   class as "CLASS", receipts as "RECEIPTS"
   practice as "--practice NAME"
   patience as "--patience DURATION"
+  time_limit as "--time-limit DURATION"
   memory as "--memory SIZE"
 }
 
 fn Options.limits(self) -> chain.Limits {
-  chain.Limits { patience: @patience, memory: bytes_of(@memory) else panic("a Memory is a size") }
+  memory = bytes_of(@memory) else panic("a Memory is a size")
+  chain.Limits { patience: @patience, memory, time: @time_limit }
 }
 
 fn Options.lesson(self) -> Lesson {

@@ -109,6 +109,28 @@ test "a limit has to make sense" {
   })
 }
 
+test "a time limit has to be a duration of more than 0s" {
+  with_class(() => {
+    result = run_command("night receipts --time-limit {each("0s", "-1s", "3", "soon")}")
+    expect result.exit_code == 2 and result.stdout == "" and result.stderr.contains("--time-limit")
+    expect Exec.calls.is_empty()
+  })
+}
+
+test "a note tells of the time limit, and has it in the line for practicing" {
+  with_class(() => {
+    answer_as_teacher()
+    play("ana", [:stdout("a\n"), :sleep(1s), :stdout("b\n"), :sleep(1s), :stdout("c\n")])
+    answer("bia", budget)
+    expect run_command("night receipts --time-limit 1500ms")
+      == CommandResult { stdout: display_for(2) }
+    note = read_file("night/notes/Ana/note.txt") else panic("there's no note")
+    expect note.contains("\nIt used up its time limit.\n")
+    expect note.contains("--practice Ana --patience 3s --memory 1G --time-limit 1.5s\n")
+    expect read_file("night/notes/Ana/example-input.txt") == "C\n"
+  })
+}
+
 test "each learner's note is about their own program, and is replaced by the next run" {
   with_class(() => {
     answer_as_teacher()

@@ -26,6 +26,10 @@ pub data Process {
   errors: List<u8> = [],
   // How long it has kept the class waiting, since it last took input or wrote a record.
   idle: Stopwatch = Stopwatch.new(),
+  // How long it has taken over its whole step. This only runs for a learner with a time limit.
+  total: Stopwatch = Stopwatch.new(),
+  // Whether its output is being left unread until the teacher's version catches up.
+  is_held_back: Bool = false,
   ended: MonotonicTime? = none,
 }
 
@@ -72,7 +76,7 @@ pub fn ending_of(result: exec.RunResult) -> Ending {
     :not_runnable => :not_started("/bin/sh isn't a program")
     // The runner only stops a program that's still being judged if it has hung.
     :canceled | :needs_terminal => :hung
-    :timed_out | :too_large => panic("no program is given a limit on its total time or output")
+    :timed_out | :too_large => panic("the runner applies its limits on time and output itself")
   }
 }
 

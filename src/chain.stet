@@ -1,7 +1,8 @@
 // Runs both versions of every step at once, and moves the records between them.
 //
 // A program that's slow to read never holds up another, since each is fed at its own pace from the
-// records that the step before has handed on.
+// records that the step before has handed on. With a time limit, that waits until it has handed on
+// all of them.
 import children { Children }
 import tasks
 import ./attempt { Attempt }
@@ -239,8 +240,11 @@ fn Chain.advance(edit self) {
   }
 
   if Clock.monotonic() >= @next_look { @look_at_learners() }
-  for step in 0..@relays.size { @end_if_out_of_time(step) }
-  for key in @processes.keys() { @end_if_hung(key) }
+  for key in @processes.keys() {
+    if key.role is :learner { @end_if_out_of_time(key.step) }
+    @end_if_hung(key)
+  }
+
   for key in @processes.keys() {
     if key.role is :learner { @restrain_learner(key.step) }
   }
@@ -399,7 +403,14 @@ fn Chain.feed(edit self, key: Key) {
   // A program that takes any input has its clock started again.
   claim if Feed.refill returned true { @processes[key].idle.waited == 0s }
 
+  // With a time limit, nobody gets input that they could work on before their clock starts.
+  claim if @limits.time is not none and not @is_input_complete(key.step) {
+    Feed.refill never called
+  }
+
+  // The understudy waits too, so that it has no more of a lead in class than in a practice.
   is_complete = @is_input_complete(key.step)
+  if @limits.time is not none and not is_complete { return }
   input = if key.step == 0 { @receipts } else { @relays[key.step - 1].output() }
   edit fed = @processes[key]
   if edit fed.input is some(feed) and feed.refill(input, is_complete) {

@@ -292,3 +292,16 @@ test "a practice has the time limit after a mistake too" {
   mine = practiced([step_of("Ana", learner, steady(each(0s, 4s)))], time: 3s)
   expect lines.join(mine.yours) == "x\n1\n2\n".bytes and mine.ending is :out_of_time
 }
+
+test "a learner has just the time limit, however slow the classmate before them is" {
+  (classmates_pause, first) = each((0s, (5, Verdict.flawless)), (2s, (3, out_of_time)))
+  (pause, second) = each((900ms, (5, Verdict.flawless)), (2s, (3, out_of_time)))
+  var echoes = List<ScriptStep>()
+  for number in 1..=5 {
+    echoes.extend([:read_until("{number}\n"), :stdout("{number}\n"), :sleep(pause)])
+  }
+
+  steps = [step_of("Ana", steady(classmates_pause), steady(0s)), step_of("Bia", echoes, steady(0s))]
+  expect judged(steps, time: 5s) == [first, second]
+  expect practiced(steps, time: 5s).credit == second.0
+}

@@ -38,6 +38,9 @@ const overrun_bytes = 64 << 10
 // first.
 const head_start_bytes = 64 << 10
 
+// This much input or output at once, half of a pipe, shows that the runner isn't keeping up.
+const backlog_bytes = 32 << 10
+
 // The most that an understudy may write, since the runner keeps all of it in memory.
 const max_understudy_records = 5_000_000
 const max_understudy_bytes = 200 << 20
@@ -74,6 +77,8 @@ type Chain {
   began: MonotonicTime,
   tick: Duration = shortest_tick,
   next_look: MonotonicTime,
+  // Whether a program has been reading or writing faster than the runner in this tick.
+  is_behind: Bool = false,
 }
   // Everybody is judged on correct input. What a program has read is a start of what the teacher's
   // version of the step before wrote, and it has seen the end only after all of that.
@@ -234,11 +239,14 @@ fn Chain.start(edit self, key: Key, program: class.Program) {
 // Waits for at most a tick, and deals with all that has happened.
 fn Chain.advance(edit self) {
   @wait()
+  woke = Clock.monotonic()
+  @is_behind = false
   while @running.next() is some(event) { @handle(event) }
   for key in @processes.keys() {
     if @running.has(key) { @feed(key) }
   }
 
+  @run_time_limits(woke)
   if Clock.monotonic() >= @next_look { @look_at_learners() }
   for key in @processes.keys() {
     if key.role is :learner { @end_if_out_of_time(key.step) }
@@ -305,6 +313,17 @@ fn Chain.run_clocks(edit self, since: MonotonicTime) {
   for key in @processes.keys() {
     if @is_holding_up(key) { @processes[key].idle.run(waited) }
     if @is_timed(key) { @processes[key].total.run(waited) }
+  }
+}
+
+// A busy program keeps the runner from waiting, so its time limit runs while the runner works too.
+// But if the runner is behind, a program that's asleep may be waiting for it.
+fn Chain.run_time_limits(edit self, since: MonotonicTime) {
+  spent = min(Clock.monotonic() - since, longest_tick)
+  for key in @processes.keys() {
+    if not @is_timed(key) { continue }
+    edit total = @processes[key].total
+    if @is_behind { total.run_for_work(spent) } else { total.run(spent) }
   }
 }
 
@@ -414,6 +433,7 @@ fn Chain.feed(edit self, key: Key) {
   input = if key.step == 0 { @receipts } else { @relays[key.step - 1].output() }
   edit fed = @processes[key]
   if edit fed.input is some(feed) and feed.refill(input, is_complete) {
+    if feed.latest_read >= backlog_bytes { @is_behind = true }
     fed.idle = Stopwatch.new()
     @tick = shortest_tick
   }
@@ -431,6 +451,7 @@ fn Chain.handle(edit self, event: children.Event<Key>) {
   @tick = shortest_tick
   match event {
     :output(key, chunk) => {
+      if chunk.size >= backlog_bytes { @is_behind = true }
       @processes[key].output_bytes += chunk.size
       if key.role is :learner and @relays[key.step].is_practice { @processes[key].quota.add(chunk) }
       for record in take @processes[key].output.add(chunk) { @hear(key, record) }

@@ -21,6 +21,8 @@ pub type Feed {
   at: Size = 0,
   offered: Size = 0,
   is_closed: Bool = false,
+  // How many bytes the program had read of the last offer that was taken back.
+  pub readonly latest_read: Size = 0,
   // The bytes that went into the pipe and didn't come back, which are those that the program read.
   taken: ProofOnly<List<u8>> = proof_only([]),
 }
@@ -99,6 +101,7 @@ fn Feed.withdraw(edit self) -> Bool {
   @taken = proof_only(@taken + @buffer[@at..@at + count])
   @at += count
   @offered = 0
+  @latest_read = count
   count > 0
 }
 

@@ -1,13 +1,13 @@
-// How long a program has kept the class waiting at a stretch, and how much of that was its own
-// doing rather than a wait for a processor.
+// How long a program has taken, at a stretch or over its whole step, and how much of that was its
+// own doing rather than a wait for a processor.
 import ./scheduler { Usage }
 
 pub type Stopwatch {
-  // The whole stretch, on the clock.
+  // All of the time, on the clock.
   pub readonly waited: Duration = 0s,
   // The part of it that the program was seen to spend working, asleep or blocked.
   pub readonly counted: Duration = 0s,
-  // What `waited` was at the last look, and how much work the program had been seen to do.
+  // The part of `waited` that the next look can't take for sleep, and the work seen so far.
   looked_at: Duration = 0s,
   work: Duration? = none,
 }
@@ -20,6 +20,14 @@ pub fn Stopwatch.run(edit self, time: Duration) {
   require time >= 0s
 
   @waited += time
+}
+
+// For time in which the program may have been left waiting, so that only its work can count.
+pub fn Stopwatch.run_for_work(edit self, time: Duration) {
+  require time >= 0s
+
+  @waited += time
+  @looked_at += time
 }
 
 // Judges the time since the last look. Work is known exactly. Sleep isn't, so all of that time is

@@ -34,3 +34,11 @@ test "work that one look misses isn't counted twice" {
 
   expect watch.counted == 10ms
 }
+
+test "while a program may have been left waiting, its work counts and its sleep doesn't" {
+  var watch = Stopwatch.new()
+  watch.look(Usage { work: 0s, wanted: 1 })
+  watch.run_for_work(1s)
+  watch.look(Usage { work: 300ms, wanted: each(0, 1) })
+  expect watch.counted == 300ms
+}

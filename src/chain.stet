@@ -367,6 +367,8 @@ fn Chain.is_timed(self, key: Key) -> Bool {
 }
 
 fn Chain.end_if_out_of_time(edit self, step: Size) {
+  require step < @relays.size and @processes.has(Key { step, role: :learner })
+
   spec was = (old @processes)[Key { step, role: :learner }]
   spec has_run_out =
     (old @limits).time is some(most) and max(was.total.counted, was.idle.counted) >= most

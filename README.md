@@ -22,7 +22,7 @@ Bruno's note shows the wrong record, and the one receipt that brings it about. H
     out/understudy example example/receipts.txt --practice Bruno
 
 ## Your own class
-    understudy CLASS [RECEIPTS] [--practice NAME] [--patience DURATION] [--memory SIZE]
+    understudy CLASS [RECEIPTS] [--practice NAME] [--patience DURATION] [--time-limit DURATION] [--memory SIZE]
 
 | In the folder CLASS | What it's for |
 |-|-|
@@ -34,12 +34,15 @@ Bruno's note shows the wrong record, and the one receipt that brings it about. H
 A command is a shell line, in any language, that reads records on standard input and writes records on standard output. A record is a line. Without RECEIPTS, the first step gets the runner's standard input.
 
 - `--patience` (3s) is how long a learner's program may go without taking input or writing a record. Its clock starts only once the earlier steps and its own understudy have finished. Working, sleeping and being blocked all count, and waiting for a processor doesn't. But a program is hung anyway once it has kept the class waiting for ten times the patience at a stretch, on the clock. An understudy gets ten times the patience, on the clock.
+- `--time-limit` (none) is the most time that each learner's program may take over its whole step, however steadily it reads and writes, such as `30s`. A program that uses it up has hung: it's stopped and keeps its credit, the understudy takes over, and the note says "It used up its time limit." The patience still applies, and whichever runs out first ends the program. Waiting for an earlier step or for a processor doesn't count. So that everybody has the same time, each step gets its input only once the one before has handed on all of it, and its clock starts then. An understudy has no time limit.
 - `--memory` (1G) limits each process of a learner's program, as `ulimit -d` does. You can give more or less, such as `2G` or `500M`.
 - A teacher's version fails as soon as its output in one step passes 5,000,000 records or 200 MiB, counting line endings and an unfinished line. Exactly that much is allowed.
 - The exit code is 0 if the budget was finished, with or without takeovers. It's 1 if a teacher's version failed, 2 if the class couldn't start, and 3 if the display or a note couldn't be written.
 
 Waits for a processor are estimated from /proc, by a look at all of a program's processes and threads every 10 ms, or less often if there are many. The measuring has these limits:
 - Work and sleep are right to about one look, and the limit on the clock may come a little late. A program that switches between them faster than that gets an estimate, which may be out by a tenth or so either way. It's never charged more than the time on the clock.
+- A program that switches every millisecond or so, on the same processor as the runner, may get about twice its time limit.
+- A little of the runner's own time for passing on records counts towards a time limit. For `cat` on 200 MiB, between 0.2 and 0.4 seconds were counted in all.
 - Work that's done on several processors at once counts once. The work of a child that nothing ever waits for may be missed.
 - Waiting for memory or a disk is being blocked, even if a classmate's program is the cause.
 - If Linux has no /proc/PID/task/PID/children, or hides it, all of the time counts.
@@ -68,7 +71,7 @@ This isn't a sandbox: the programs run with your rights. All records are kept in
 
 It shows the first five mistakes, and how the program ended if that wasn't cleanly. The program's last error messages go to standard error. The exit code is 0 if there's nothing to fix, and 4 if there is. It's 1 if a teacher's version failed, 2 if the practice couldn't start, and 3 if the report couldn't be written.
 
-There's no takeover, so the program goes on until it ends or hangs, with the same patience and memory as in class. It's stopped, as "wrote too much", once it passes twice the teacher's number of records plus 100, or 200 MiB. Only its whole records within those limits are compared. As in class, a program may pass 200 MiB for as long as all of its records are right.
+There's no takeover, so the program goes on until it ends or hangs, with the same patience, time limit and memory as in class. It's stopped, as "wrote too much", once it passes twice the teacher's number of records plus 100, or 200 MiB. Only its whole records within those limits are compared. As in class, a program may pass 200 MiB for as long as all of its records are right.
 
 The two outputs are compared from the start, by this rule. **It's a guess at what the learner meant,** so a record that it calls wrong may really be one that's missing and another that's extra.
 - Two equal records count as one right.
@@ -89,7 +92,8 @@ Proved for one step, given the records of its two programs in any order of arriv
 
 Proved for the whole chain, whatever its programs do (src/chain.stet, src/feed.stet):
 - Both programs of a step are given the receipts, or the records of the teacher's version of the step before, once each and in order. Their input is closed only after they've read the last. This stops at the pipe: the runner takes back what's unread and offers it again, and relies on one read emptying a pipe of up to 64 KiB.
-- A learner's clock stays at zero until the step before has handed on everything and their understudy has finished. It starts again when their program is seen to read a byte or write a record, and the takeover for a hang comes only once the time counted has reached the patience, or the time on the clock ten times that. When a look finds the program wanting a processor, no more is counted than the processor time that it got (src/stopwatch.stet). Measuring the time, and reading /proc, are only tested.
+- The clock for a learner's patience stays at zero until the step before has handed on everything and their understudy has finished. It starts again when their program is seen to read a byte or write a record, and the patience runs out only once the time counted has reached it, or the time on the clock ten times that. When a look finds the program wanting a processor, no more is counted than the processor time that it got (src/stopwatch.stet). Measuring the time, and reading /proc, are only tested.
+- The clock for a time limit runs only for a learner. It stays at zero until the step before has handed on everything, and with a limit neither program is fed before then. Checking the limit does nothing if there's none or the time counted is short of it. Otherwise the program's turn ends, with none of its credit lost, and a program whose turn has ended is told to stop. That the clock runs whenever it should, that the check is made at every tick, and which limit ran out first, are only tested.
 - Each learner's program is given a limit on its memory. Its size, and passing it on to Linux, are only tested.
 - No way of ending a learner's program stops the run, and any unclean end of an understudy does. Finding out how a program ended is only tested.
 - Output stops the run just when it takes a teacher's version past one of its two limits.

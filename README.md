@@ -88,26 +88,30 @@ Proved for one step, given the records of its two programs in any order of arriv
 - What the step hands on is always the start of the teacher's output, and only ever grows at its end. Once the teacher's version has finished and the learner's is judged, it's all of that output. So a takeover neither repeats nor skips a record.
 - Every credited record is one that the learner's program wrote, and matches the teacher's at that position. The credit stops only at a record that's wrong, extra or missing.
 - A record is judged as soon as both programs have written it, and the verdict is final. Hearing a record never changes how the learner's program ended.
-- The counts that are passed to the display are that credit and the rest of the step's output. A bar is full only if the understudy wrote nothing.
+- The counts that are passed to the display are that credit and the rest of the step's output. A bar is full only if every record is credited to the learner.
 
 Proved for the whole chain, whatever its programs do (src/chain.stet, src/feed.stet):
-- Both programs of a step are given the receipts, or the records of the teacher's version of the step before, once each and in order. Their input is closed only after they've read the last. This stops at the pipe: the runner takes back what's unread and offers it again, and relies on one read emptying a pipe of up to 64 KiB.
-- The clock for a learner's patience stays at zero until the step before has handed on everything and their understudy has finished. It starts again when their program is seen to read a byte or write a record, and the patience runs out only once the time counted has reached it, or the time on the clock ten times that. When a look finds the program wanting a processor, no more is counted than the processor time that it got (src/stopwatch.stet). Measuring the time, and reading /proc, are only tested.
-- The clock for a time limit runs only for a learner. It stays at zero until the step before has handed on everything, and with a limit neither program is fed before then. Checking the limit does nothing if there's none or the time counted is short of it. Otherwise the program's turn ends, with none of its credit lost, and a program whose turn has ended is told to stop. That the clock runs whenever it should, that the check is made at every tick, and which limit ran out first, are only tested.
+- Both programs of a step are given the receipts, or the records of the teacher's version of the step before, once each and in order. Their input is closed only after they've read the last. The proof assumes that the runner can take back all that's unread in a pipe, up to 64 KiB, with one read.
+- A learner's patience doesn't run until the step before has handed on everything and their understudy has finished. It starts again when their program is seen to read a byte or write a record. It runs out only once the time counted has reached it, or the time on the clock is ten times that.
+- A program that's found working or waiting for a processor is charged no more than the processor time that it got (src/stopwatch.stet).
+- Only a learner has a time limit, and it doesn't run until the step before has handed on everything. With a limit, neither of the step's programs gets any input before then.
+- When the runner checks a time limit, it ends the program's turn if the time counted has reached the limit, and never otherwise. The program keeps its credit.
 - Each learner's program is given a limit on its memory. Its size, and passing it on to Linux, are only tested.
 - No way of ending a learner's program stops the run, and any unclean end of an understudy does. Finding out how a program ended is only tested.
 - Output stops the run just when it takes a teacher's version past one of its two limits.
-- The display begins with all the records of the teacher's version of the last step.
+- The display begins with all the records of the teacher's version of the last step. That the steps' results reach the display in the right order is only tested.
+
+**It isn't proved that a program which takes too long is stopped.** Measuring the time, running the clocks, checking them often, stopping the program, and saying which limit ran out first are only tested. A time limit doesn't run at all while a program that has written more than 64 KiB is ahead of its understudy.
 
 Proved for a practice (src/relay.stet, src/attempt.stet, src/comparison.stet):
-- Its credit and verdict follow the rules above for one step, as the class's do, and the limits on output change neither. It finds nothing to fix just when that verdict has no mistake. That a program behaves the same in the copy, and printing the report and its exit code, are only tested.
-- The compared records are the first that were heard from the program, and all of them unless it wrote too much.
+- Its credit and verdict follow the rules above for one step, as the class's do. It finds nothing to fix just when that verdict has no mistake. That a program behaves the same in the copy, and printing the report and its exit code, are only tested.
+- The compared records are the first that were heard from the program, and include all of the credited ones. None is left out unless it "wrote too much". That a program is stopped for this only once it's past a limit, and never while all of its records are right, is only tested.
 - Each compared record, the learner's and the teacher's, is counted exactly once. It's counted as right only if both wrote it, and none is matched twice. Which skip is chosen, and which mistakes are listed, are only tested.
-- Of the steps that it's given, it starts only the teacher's versions and the last learner's program. Finding that step by name is only tested.
+- It starts the teacher's versions and one learner's program, and no classmate's. Finding that learner by name is only tested.
 
 Also proved:
 - A stream is cut at every line feed, wherever its chunks end. No byte is lost, repeated or moved, except that a CR at the end of a line is dropped. Records are joined with one line feed after each.
-- A small example has really been run, and the learner's program got the same verdict on it as in class. If it missed a record in class, it misses one there. The right output is the teacher's from that run. That the cause is the same isn't proved.
+- A small example has really been run once, and the learner's program got the same verdict on it as in class. If it missed a record in class, it missed one there. The right output is the teacher's from that run. It isn't proved that the cause is the same, or that it will fail again, and an example for a time limit often doesn't.
 - Saving a learner's note removes or replaces no name but those in the runner's list. That the list has just the five above, that it's done in the right folder, and that none of the five is left over, are only tested.
 - The code that runs the programs or searches for examples prints nothing. Stet prints a line of its own if a program's folder is a link out of the class's, or a copy of the class can't be removed.
 

@@ -1,0 +1,58 @@
+#!/bin/sh
+# Right programs that have to keep up with a slow teacher's version, whatever the learners do.
+set -eu
+. "$(dirname "$0")/common.sh"
+
+python=$(python3 -c 'import sys; print(sys.executable)')
+
+seq 20 > receipts
+add='awk "{ t += \$1 } END { print t }"'
+
+# drip SECONDS hands on a record at a time.
+drip() { echo "while read x; do echo \$x; sleep $1; done"; }
+
+# `$sum SECONDS` reads all that has come, and then silently takes that long over each record.
+sum="$python -S $PWD/sum.py"
+cat > sum.py << 'END'
+import sys, time
+t = 0
+for line in sys.stdin:
+    t += int(line)
+    time.sleep(float(sys.argv[1]))
+print(t)
+END
+
+# expect_sum ANAS_CREDIT BRUNOS_CREDIT ARGUMENTS...
+expect_sum() {
+  anas=$1 brunos=$2
+  shift 2
+  run_class 0 receipts "$@"
+  [ "$(budget)" = 210 ] || fail "the budget is wrong"
+  expect_credit Ana "$anas" $((20 - anas))
+  expect_credit Bruno "$brunos" $((1 - brunos))
+}
+
+new_class
+add_step Ana 'sleep 1000' "$(drip 0.1)"
+add_step Bruno "$add" "$sum 0.09"
+expect_sum 0 1 --patience 150ms
+
+new_class
+add_step Ana cat "$(drip 0.1)"
+add_step Bruno "$add" "$sum 0.09"
+expect_sum 20 1 --patience 150ms --time-limit 10m
+
+new_class
+add_step Ana 'sleep 1000' "$(drip 0.05)"
+add_step Bruno "$sum 0.03" "$add"
+expect_sum 0 1 --patience 300ms
+
+# With a time limit Bruno waits for his turn, and then gets everything at once.
+expect_sum 0 0 --patience 300ms --time-limit 10m
+
+# A slow learner doesn't save a teacher's version that would hang without them.
+new_class
+add_step Ana "$(drip 0.1)" cat
+add_step Bruno "$add" "$sum 0.15"
+run_class 1 receipts --patience 200ms
+expect_text err 'hung, so nobody was judged'

@@ -429,6 +429,19 @@ fn Chain.feed(edit self, key: Key) {
     Feed.refill never called
   }
 
+  // A teacher's version is offered all that the one before it has written, whatever the learners
+  // have done and with any limits. So is a learner's program, unless there's a time limit.
+  claim if (key.role is :teacher or @limits.time is none) and @processes[key].input is not none {
+    Feed.refill called
+  }
+
+  claim before Feed.refill(_, offered, is_all) {
+    if key.step > 0 {
+      offered == (old @relays)[key.step - 1].expected
+        and is_all == (old @relays)[key.step - 1].has_all_expected
+    }
+  }
+
   // The understudy waits too, so that it has no more of a lead in class than in a practice.
   is_complete = @is_input_complete(key.step)
   if @limits.time is not none and not is_complete { return }

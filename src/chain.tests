@@ -305,3 +305,65 @@ test "a learner has just the time limit, however slow the classmate before them 
   expect judged(steps, time: 5s) == [first, second]
   expect practiced(steps, time: 5s).credit == second.0
 }
+
+// A program that starts on its first record, takes `work` in silence, and answers once it has both.
+// It pauses between its own two, so the next step can start early too.
+table Pace | work: Duration | pause: Duration {
+  quick    | 0s             | 0s
+  drips    | 0s             | 2s
+  ponders  | 2s             | 0s
+  labors   | 11s            | 0s
+  stalls   | 24h            | 0s
+}
+
+fn Pace.script(self) -> List<ScriptStep> {
+  [:read_until("a\n"), :sleep(@work), :read_to_end, :stdout("a\n"), :sleep(@pause), :stdout("b\n")]
+}
+
+data Pair { learner: Pace, teacher: Pace }
+type Pairs = List<Pair> where 1 <= it.size <= 3
+
+fn paced(pairs: [Pair]) -> List<Step> {
+  var steps = List<Step>()
+  for at, pair in pairs {
+    steps.push(step_of("learner {at}", pair.learner.script(), pair.teacher.script()))
+  }
+
+  steps
+}
+
+const first_receipt: List<Record> = [copy "a".bytes]
+
+fn short_limits(has_time_limit: Bool) -> Limits {
+  Limits { ..limits, patience: 950ms, time: if has_time_limit { 10m } else { none } }
+}
+
+test "there's a budget just when the teacher's versions would make one by themselves" (
+  pairs: Pairs,
+  has_time_limit: Bool,
+) {
+  set_time_limit(120s)
+
+  // Each can start as long before its input ends as the one before it pauses.
+  var is_made = true, head_start = 0s
+  for pair in pairs {
+    if pair.teacher.work - head_start > 9500ms { is_made = false }
+    head_start = pair.teacher.pause
+  }
+
+  _ = run(paced(pairs), first_receipt, short_limits(has_time_limit)) catch e {
+    expect not is_made and e is UnderstudyFailed(_)
+    return
+  }
+
+  expect is_made
+}
+
+test "no classmate's pace costs a learner what their practice promised" {
+  set_time_limit(120s)
+  before = Pair { learner: each(Pace.all), teacher: each(Pace.quick, :drips) }
+  mine = Pair { learner: :ponders, teacher: each(Pace.quick, :drips, :ponders) }
+  (steps, short) = (paced([before, mine]), short_limits(each(false, true)))
+  promised = practice(steps, first_receipt, short) else panic("nothing cancels it")
+  expect run(steps, first_receipt, short)[1].relay.credited >= promised.credit
+}

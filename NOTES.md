@@ -1,10 +1,10 @@
 # Notes
 
 ## Open questions
-- **May the steps take turns when there's a time limit?** A program that's waiting for a classmate's next record can't be told from one that's pausing. Counting that time would break rule 5. Leaving it out would give a learner who follows a slow classmate more than the limit, and more credit than in a practice, against rule 10. So here a step gets its input only once the step before has handed on all of it. The price is that several slow steps take the sum of their times, where they'd otherwise overlap.
+None.
 
 ## Rules that must always hold
-1. The class gets the finished budget that the teacher's versions would make, whatever any learner's program does.
+1. The class gets the finished budget that the teacher's versions would make, whatever any learner's program does. Whether it gets one depends on no learner's program, nor on the time limit.
 2. My program is judged on correct input, whatever happened earlier in the chain.
 3. A takeover neither repeats nor skips a record.
 4. My program is credited with just the records that it really produced correctly, up to its first mistake.
@@ -24,6 +24,7 @@ Rule 10 doesn't cover a program that's slow to start. A learner's clocks start o
 ## Other rules
 - In class, a record is right if it's the same, byte for byte, as the teacher's at the same position. So `12.5` for `12.50` is wrong, and so are the right records in another order.
 - A program that works in silence past its patience is hung, even if it would have been right. That includes one that reads everything at once, as Python does with a small input.
+- With a time limit, an understudy may get its input before the learner's turn comes. The learner's patience then starts later, by as long as a practice would have waited for that understudy.
 - The time limit runs while a learner's own understudy is still working, unlike the patience. But a program that has written more than 64 KiB is held back whenever it's ahead of its understudy, and that time doesn't count.
 - If the patience and the time limit run out together, it's the time limit that ended the program.
 - If a teacher's version fails, nothing is known to be right, so the run stops with no budget, no credit and no new notes.

@@ -31,10 +31,10 @@ Bruno's note shows the wrong record, and the one receipt that brings it about. H
 | `teacher/` | Where the understudies run |
 | `notes/NAME/` | That learner's note, readable only by you. Hand it to them. Each finished run replaces or removes `note.txt`, `input.txt`, `expected.txt`, `example-input.txt` and `example-expected.txt`, and keeps your own files |
 
-A command is a shell line, in any language, that reads records on standard input and writes records on standard output. A record is a line. Without RECEIPTS, the first step gets the runner's standard input.
+A command is a shell line, in any language, that reads records on standard input and writes records on standard output. A record is a line. Without RECEIPTS, the first step gets the runner's standard input. A later step gets each record as soon as the teacher's version of the step before has written it, since a right record is the same whoever is credited with it. So the teacher's versions go at their own pace, whatever the learners' programs do.
 
-- `--patience` (3s) is how long a learner's program may go without taking input or writing a record. Its clock starts only once the earlier steps and its own understudy have finished. Working, sleeping and being blocked all count, and waiting for a processor doesn't. But a program is hung anyway once it has kept the class waiting for ten times the patience at a stretch, on the clock. An understudy gets ten times the patience, on the clock.
-- `--time-limit` (none) is the most time that each learner's program may take over its whole step, however steadily it reads and writes, such as `30s`. A program that uses it up has hung: it's stopped and keeps its credit, the understudy takes over, and the note says "It used up its time limit." The patience still applies, and whichever runs out first ends the program. Waiting for an earlier step or for a processor doesn't count. So that everybody has the same time, each step gets its input only once the one before has handed on all of it, and its clock starts then. An understudy has no time limit.
+- `--patience` (3s) is how long a learner's program may go without taking input or writing a record. Its clock starts only once the earlier steps and its own understudy have finished. Working, sleeping and being blocked all count, and waiting for a processor doesn't. But a program is hung anyway once it has kept the class waiting for ten times the patience at a stretch, on the clock. An understudy gets ten times the patience, on the clock, once the understudy before it has finished.
+- `--time-limit` (none) is the most time that each learner's program may take over its whole step, however steadily it reads and writes, such as `30s`. A program that uses it up has hung: it's stopped and keeps its credit, the understudy takes over, and the note says "It used up its time limit." The patience still applies, and whichever runs out first ends the program. Waiting for an earlier step or for a processor doesn't count. So that everybody has the same time, the learners' programs take turns: each gets its input only once the earlier steps have handed on all of theirs, and its clock starts then. **One that then reads everything at once and works silently may run out of patience,** though it would keep up without a time limit. An understudy has no time limit, and doesn't wait for a turn.
 - `--memory` (1G) limits each process of a learner's program, as `ulimit -d` does. You can give more or less, such as `2G` or `500M`.
 - A teacher's version fails as soon as its output in one step passes 5,000,000 records or 200 MiB, counting line endings and an unfinished line. Exactly that much is allowed.
 - The exit code is 0 if the budget was finished, with or without takeovers. It's 1 if a teacher's version failed, 2 if the class couldn't start, and 3 if the display or a note couldn't be written.
@@ -92,9 +92,10 @@ Proved for one step, given the records of its two programs in any order of arriv
 
 Proved for the whole chain, whatever its programs do (src/chain.stet, src/feed.stet):
 - Both programs of a step are given the receipts, or the records of the teacher's version of the step before, once each and in order. Their input is closed only after they've read the last. The proof assumes that the runner can take back all that's unread in a pipe, up to 64 KiB, with one read.
-- A learner's patience doesn't run until the step before has handed on everything and their understudy has finished. It starts again when their program is seen to read a byte or write a record. It runs out only once the time counted has reached it, or the time on the clock is ten times that.
+- Whenever a teacher's version is fed, it's offered all that the one before it has written, whatever the learners have done and with any limits. So is a learner's program, unless there's a time limit.
+- A learner's patience doesn't run until the earlier steps have handed on everything and their understudy has finished. It starts again when their program is seen to read a byte or write a record. It runs out only once the time counted has reached it, or the time on the clock is ten times that.
 - A program that's found working or waiting for a processor is charged no more than the processor time that it got (src/stopwatch.stet).
-- Only a learner has a time limit, and it doesn't run until the step before has handed on everything. With a limit, neither of the step's programs gets any input before then.
+- Only a learner has a time limit, and it doesn't run until the earlier steps have handed on everything. With a limit, their program gets no input before then.
 - When the runner checks a time limit, it ends the program's turn if the time counted has reached the limit, and never otherwise. The program keeps its credit.
 - Each learner's program is given a limit on its memory. Its size, and passing it on to Linux, are only tested.
 - No way of ending a learner's program stops the run, and any unclean end of an understudy does. Finding out how a program ended is only tested.

@@ -1,8 +1,8 @@
 // Runs both versions of every step at once, and moves the records between them.
 //
-// A program that's slow to read never holds up another, since each is fed at its own pace from the
-// records that the step before has handed on. With a time limit, that waits until it has handed on
-// all of them.
+// A step hands on the teacher's records whoever is credited with them, so each program is fed at
+// its own pace from what the teacher's version of the step before has written. No learner's program
+// holds up another's input, except that with a time limit the learners take turns.
 import children { Children }
 import tasks
 import ./attempt { Attempt }
@@ -92,23 +92,20 @@ type Chain {
         }
       }
   }
-  // It has been given no more than that step has handed on.
-  claim every key, each in @processes {
-    if 0 < key.step < @relays.size and each.input is some(feed) {
-      feed.follows(@relays[key.step - 1].output(), @relays[key.step - 1].is_output_complete())
-    }
-  }
   // Nobody's clock runs while they could be waiting for an earlier step, or for their understudy.
   claim every key, each in @processes {
     if key.step < @relays.size and each.idle.waited > 0s {
-      (key.step == 0 or @relays[key.step - 1].is_output_complete())
-        and (key.role is :teacher or @relays[key.step].has_all_expected)
+      match key.role {
+        :teacher => key.step == 0 or @relays[key.step - 1].has_all_expected
+        :learner => @relays[key.step].has_all_expected
+          and every step in 0..key.step { @relays[step].is_output_complete() }
+      }
     }
   }
   // A time limit is only spent by a learner, and never while they could be waiting for input.
   claim every key, each in @processes {
     if key.step < @relays.size and each.total.waited > 0s {
-      key.role is :learner and (key.step == 0 or @relays[key.step - 1].is_output_complete())
+      key.role is :learner and every step in 0..key.step { @relays[step].is_output_complete() }
     }
   }
 
@@ -311,7 +308,12 @@ fn Chain.run_clocks(edit self, since: MonotonicTime) {
   // Any more than a tick means that the runner itself was held up, as by Ctrl-Z.
   waited = min(Clock.monotonic() - since, longest_tick)
   for key in @processes.keys() {
-    if @is_holding_up(key) { @processes[key].idle.run(waited) }
+    if @is_understudy_gaining(key) { @processes[key].grace += waited }
+    if @is_holding_up(key) {
+      edit timed = @processes[key]
+      if timed.grace > 0s { timed.grace -= waited } else { timed.idle.run(waited) }
+    }
+
     if @is_timed(key) { @processes[key].total.run(waited) }
   }
 }
@@ -351,17 +353,26 @@ fn Chain.look_at_learners(edit self) {
 // quicker than the teacher.
 fn Chain.is_holding_up(self, key: Key) -> Bool {
   relay = @relays[key.step]
-  @is_input_complete(key.step) and match key.role {
-    :teacher => not relay.has_all_expected
-    :learner => relay.has_all_expected and relay.is_listening()
+  match key.role {
+    :teacher => not relay.has_all_expected and @is_input_complete(key.step)
+    :learner => relay.has_all_expected and relay.is_listening() and @has_turn(key.step)
   }
+}
+
+// Whether a learner is kept from their input by nobody but a classmate, while their understudy
+// works on its own. In a practice they'd have this time to work too, before their patience began to
+// run.
+fn Chain.is_understudy_gaining(self, key: Key) -> Bool {
+  @is_waiting_for_turn(key)
+    and not @relays[key.step].has_all_expected
+    and @relays[..key.step].all(relay => relay.has_all_expected)
 }
 
 // Whether a program is spending its time limit, as it does unless it may be waiting for another.
 fn Chain.is_timed(self, key: Key) -> Bool {
   @limits.time is not none
     and key.role is :learner
-    and @is_input_complete(key.step)
+    and @has_turn(key.step)
     and @relays[key.step].is_listening()
     and not @processes[key].is_held_back
 }
@@ -417,15 +428,24 @@ fn Chain.end_if_hung(edit self, key: Key) {
 }
 
 fn Chain.is_input_complete(self, step: Size) -> Bool {
-  step == 0 or @relays[step - 1].is_output_complete()
+  step == 0 or @relays[step - 1].has_all_expected
+}
+
+// A learner's turn comes once all of the earlier steps have handed on everything.
+fn Chain.has_turn(self, step: Size) -> Bool {
+  @relays[..step].all(relay => relay.is_output_complete())
+}
+
+fn Chain.is_waiting_for_turn(self, key: Key) -> Bool {
+  key.role is :learner and @limits.time is not none and not @has_turn(key.step)
 }
 
 fn Chain.feed(edit self, key: Key) {
   // A program that takes any input has its clock started again.
   claim if Feed.refill returned true { @processes[key].idle.waited == 0s }
 
-  // With a time limit, nobody gets input that they could work on before their clock starts.
-  claim if @limits.time is not none and not @is_input_complete(key.step) {
+  // With a time limit, no learner gets input that they could work on before their clock starts.
+  claim if key.role is :learner and @limits.time is not none and not @has_turn(key.step) {
     Feed.refill never called
   }
 
@@ -442,10 +462,9 @@ fn Chain.feed(edit self, key: Key) {
     }
   }
 
-  // The understudy waits too, so that it has no more of a lead in class than in a practice.
+  if @is_waiting_for_turn(key) { return }
   is_complete = @is_input_complete(key.step)
-  if @limits.time is not none and not is_complete { return }
-  input = if key.step == 0 { @receipts } else { @relays[key.step - 1].output() }
+  input = if key.step == 0 { @receipts } else { @relays[key.step - 1].expected[..] }
   edit fed = @processes[key]
   if edit fed.input is some(feed) and feed.refill(input, is_complete) {
     if feed.latest_read >= backlog_bytes { @is_behind = true }

@@ -49,7 +49,7 @@ test "a hang costs the class its patience, and is blamed on nobody else" {
 
   expect judged(steps) == [(1, hung), (0, hung), (2, :flawless)]
   expect input_of("Caio") == "a\nb\n"
-  expect 8s <= Clock.monotonic() - began < 10s
+  expect 6s <= Clock.monotonic() - began < 7s
 }
 
 test "a program that keeps writing right records hasn't hung" {

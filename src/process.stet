@@ -26,6 +26,8 @@ pub data Process {
   errors: List<u8> = [],
   // How long it has kept the class waiting, since it last took input or wrote a record.
   idle: Stopwatch = Stopwatch.new(),
+  // How long that clock's start is put off, to make up for its understudy having started sooner.
+  grace: Duration = 0s,
   // How long it has taken over its whole step. This only runs for a learner with a time limit.
   total: Stopwatch = Stopwatch.new(),
   // Whether its output is being left unread until the teacher's version catches up.

@@ -11,10 +11,12 @@ python=$(python3 -c 'import sys; print(sys.executable)')
 # `$pin COMMAND...` runs the command on the processor that they all share.
 pin="taskset -c $("$python" -c 'import os; print(min(os.sched_getaffinity(0)))')"
 
-# `$crowd` keeps that processor busy until its input comes, and is then right.
+# `$crowd` keeps that processor busy until ana's program is gone, and is then right.
 cat > crowd.py <<'END'
-import select, sys
-while not select.select([0], [], [], 0)[0]: pass
+import os, sys
+while not os.path.exists('../ana/seen'): pass
+ana = '/proc/' + open('../ana/pid').read().strip()
+while os.path.exists(ana): pass
 sys.stdout.write(sys.stdin.read())
 END
 crowd="$pin $python -S $PWD/crowd.py"
@@ -46,7 +48,7 @@ expect_credit bia 0 1
 
 # With a twentieth of the processor, this one reaches the limit on the clock before it's done.
 new_class
-add_step ana "cat > seen; $pin $work 0.15; cat seen" cat
+add_step ana "echo \$\$ > pid; cat > seen; $pin $work 0.15; cat seen" cat
 for n in $(seq 19); do add_step "learner$n" "$crowd" cat; done
 run_class 0 receipts --patience 200ms
 expect_credit ana 0 1
@@ -83,7 +85,7 @@ END
 # expect_verdict SECONDS WORDS
 expect_verdict() {
   new_class
-  add_step ana "cat > seen; $spend $way $1; cat seen" cat
+  add_step ana "echo \$\$ > pid; cat > seen; $spend $way $1; cat seen" cat
   for learner in bia caio davi; do add_step "$learner" "$crowd" cat; done
   run_class 0 receipts --patience 500ms
   grep -q "$2" class/notes/ana/note.txt || fail "after $1s $way: $(cat class/notes/ana/note.txt)"

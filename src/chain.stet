@@ -417,6 +417,9 @@ fn Chain.end_if_hung(edit self, key: Key) {
     succeeds and not @relays[key.step].is_listening()
   }
 
+  // No wait for a processor, which a learner may be the cause of, stops the run.
+  claim if fails { key.role is :teacher and was_idle.counted >= patience * 10 }
+
   idle = @processes[key].idle
   is_overdue = match key.role {
     :teacher => idle.waited >= @limits.patience * understudy_patience_factor

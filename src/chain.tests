@@ -80,10 +80,14 @@ test "a learner who gets no processor has ten times the patience, at each stretc
   expect judged([step_of("Ana", slow, [:stdout("a\nb\n")])]) == [outcome]
 }
 
-test "a teacher's version has ten times the patience, with a processor or without" {
-  if each(true, false) { fake_proc.starve_children() }
+test "a teacher's version has ten times the patience" {
   expect judged([step_of("Ana", [], [:sleep(29s)])]) == [(0, :flawless)]
   expect judged([step_of("Bia", [], [:sleep(31s)])]) fails UnderstudyFailed { ending: :hung, .. }
+}
+
+test "a teacher's version isn't called hung for waiting for a processor" {
+  fake_proc.starve_children()
+  expect judged([step_of("Ana", [], [:sleep(45s)])]) == [(0, :flawless)]
 }
 
 test "a try isn't dropped for the time that its learner waited for a processor" {

@@ -17,6 +17,8 @@ None.
 11. In a practice each compared record, mine and the teacher's, is counted exactly once, and as right only if we both wrote it.
 12. A practice changes none of the class's files or notes, and never runs a classmate's program.
 
+Rule 1 rests on estimates of time when the processors are busy. Then a teacher's version that would hang by itself may get away with it, as when the one before it is slowed down and so gives it longer to work.
+
 Rules 8 and 12 don't cover a file that a program names by an absolute path, or by way of a folder outside the class's.
 
 Rule 10 doesn't cover a program that's slow to start. A learner's clocks start once the earlier steps have finished, and in class a classmate's slow or hung program puts that off. So a program that's silent for longer than the patience, or slow before it first reads, may be hung in a practice and get away with it in class.
@@ -28,6 +30,7 @@ Rule 10 doesn't cover a program that's slow to start. A learner's clocks start o
 - The time limit runs while a learner's own understudy is still working, unlike the patience. But a program that has written more than 64 KiB is held back whenever it's ahead of its understudy, and that time doesn't count.
 - If the patience and the time limit run out together, it's the time limit that ended the program.
 - If a teacher's version fails, nothing is known to be right, so the run stops with no budget, no credit and no new notes.
+- An understudy that waited for a processor while its input was still coming gets that much more patience, to catch up.
 - A takeover is final. The learner's program is killed, and earns nothing for later records, even if they would have been right.
 - A line may end in LF or CR LF, and an empty line is a record. A last line with no ending counts only if its program then ends cleanly.
 - A program ends cleanly if it exits with 0 and leaves no process running. A learner's program that writes every record and then doesn't, or writes one too many, keeps its credit, and only its note tells of the mistake.

@@ -33,7 +33,7 @@ Bruno's note shows the wrong record, and the one receipt that brings it about. H
 
 A command is a shell line, in any language, that reads records on standard input and writes records on standard output. A record is a line. Without RECEIPTS, the first step gets the runner's standard input. A later step gets each record as soon as the teacher's version of the step before has written it, since a right record is the same whoever is credited with it. So the teacher's versions go at their own pace, whatever the learners' programs do.
 
-- `--patience` (3s) is how long a learner's program may go without taking input or writing a record. Its clock starts only once the earlier steps and its own understudy have finished. Working, sleeping and being blocked all count, and waiting for a processor doesn't. But a program is hung anyway once it has kept the class waiting for ten times the patience at a stretch, on the clock. An understudy gets ten times the patience, on the clock, once the understudy before it has finished.
+- `--patience` (3s) is how long a learner's program may go without taking input or writing a record. Its clock starts only once the earlier steps and its own understudy have finished. Working, sleeping and being blocked all count, and waiting for a processor doesn't. But a program is hung anyway once it has kept the class waiting for ten times the patience at a stretch, on the clock. An understudy gets ten times the patience, once the understudy before it has finished. Its waits for a processor never count, so one that loops forever takes longer to stop on a busy machine.
 - `--time-limit` (none) is the most time that each learner's program may take over its whole step, however steadily it reads and writes, such as `30s`. A program that uses it up has hung: it's stopped and keeps its credit, the understudy takes over, and the note says "It used up its time limit." The patience still applies, and whichever runs out first ends the program. Waiting for an earlier step or for a processor doesn't count. So that everybody has the same time, the learners' programs take turns: each gets its input only once the earlier steps have handed on all of theirs, and its clock starts then. **One that then reads everything at once and works silently may run out of patience,** though it would keep up without a time limit. An understudy has no time limit, and doesn't wait for a turn.
 - `--memory` (1G) limits each process of a learner's program, as `ulimit -d` does. You can give more or less, such as `2G` or `500M`.
 - A teacher's version fails as soon as its output in one step passes 5,000,000 records or 200 MiB, counting line endings and an unfinished line. Exactly that much is allowed.
@@ -98,6 +98,7 @@ Proved for the whole chain, whatever its programs do (src/chain.stet, src/feed.s
 - Only a learner has a time limit, and it doesn't run until the earlier steps have handed on everything. With a limit, their program gets no input before then.
 - When the runner checks a time limit, it ends the program's turn if the time counted has reached the limit, and never otherwise. The program keeps its credit.
 - Each learner's program is given a limit on its memory. Its size, and passing it on to Linux, are only tested.
+- An understudy is called hung only once the time counted against it has reached ten times the patience, however long that takes on the clock.
 - No way of ending a learner's program stops the run, and any unclean end of an understudy does. Finding out how a program ended is only tested.
 - Output stops the run just when it takes a teacher's version past one of its two limits.
 - The display begins with all the records of the teacher's version of the last step. That the steps' results reach the display in the right order is only tested.

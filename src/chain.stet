@@ -28,7 +28,7 @@ const understudy_patience_factor = 10
 // So that the class ends, a learner gets no more than this many times the patience on the clock.
 const crowded_patience_factor = 10
 
-// How often the runner looks at what the learners' programs are doing, while their clocks run.
+// How often the runner looks at what the programs are doing, while their clocks run.
 const look_interval = 10ms
 
 // How far a learner's unfinished line may outgrow the right one before it's judged as it stands.
@@ -77,6 +77,8 @@ type Chain {
   began: MonotonicTime,
   tick: Duration = shortest_tick,
   next_look: MonotonicTime,
+  // The step whose understudy gets the next look, if its input is still coming.
+  next_early_step: Size = 0,
   // Whether a program has been reading or writing faster than the runner in this tick.
   is_behind: Bool = false,
 }
@@ -244,7 +246,7 @@ fn Chain.advance(edit self) {
   }
 
   @run_time_limits(woke)
-  if Clock.monotonic() >= @next_look { @look_at_learners() }
+  if Clock.monotonic() >= @next_look { @look_at_programs() }
   for key in @processes.keys() {
     if key.role is :learner { @end_if_out_of_time(key.step) }
     @end_if_hung(key)
@@ -295,7 +297,7 @@ fn Chain.wait(edit self) {
   var limit = if @tick < timer_resolution { 0s } else { @tick }
 
   // A look has to come by the timer. One that followed a program's output would find it awake.
-  if @processes.any((key, _) => @is_timed(key) or (key.role is :learner and @is_holding_up(key))) {
+  if @processes.any((key, _) => @is_timed(key) or @is_holding_up(key)) {
     limit = min(limit, max(@next_look - began, timer_resolution))
   }
 
@@ -315,6 +317,7 @@ fn Chain.run_clocks(edit self, since: MonotonicTime) {
     }
 
     if @is_timed(key) { @processes[key].total.run(waited) }
+    if @is_early(key) { @processes[key].early.run(waited) }
   }
 }
 
@@ -329,19 +332,23 @@ fn Chain.run_time_limits(edit self, since: MonotonicTime) {
   }
 }
 
-// Finds out whether the learners whose clocks are running have had a processor.
-fn Chain.look_at_learners(edit self) {
+// Finds out whether the programs whose clocks are running have had a processor. Nearly all of the
+// understudies may be early, so those get a look by turns.
+fn Chain.look_at_programs(edit self) {
   (began, work_before) = (Clock.monotonic(), scheduler.own_work())
   for key in @processes.keys() {
-    is_idle = key.role is :learner and @processes[key].idle.waited > 0s
+    is_idle = @processes[key].idle.waited > 0s
     is_timed = @is_timed(key)
-    if (is_idle or is_timed) and @running.child(key) is some(child) {
+    is_early = @is_early(key) and key.step == @next_early_step
+    if (is_idle or is_timed or is_early) and @running.child(key) is some(child) {
       usage = scheduler.usage_of(Exec.pid(child))
       if is_idle { @processes[key].idle.look(usage) }
       if is_timed { @processes[key].total.look(usage) }
+      if is_early { @processes[key].early.look(usage) }
     }
   }
 
+  @next_early_step = (@next_early_step + 1) % @relays.size
   @run_clocks(began)
 
   // However many processes there are, looking takes a tenth of a processor at most.
@@ -366,6 +373,10 @@ fn Chain.is_understudy_gaining(self, key: Key) -> Bool {
   @is_waiting_for_turn(key)
     and not @relays[key.step].has_all_expected
     and @relays[..key.step].all(relay => relay.has_all_expected)
+}
+
+fn Chain.is_early(self, key: Key) -> Bool {
+  key.role is :teacher and not @is_input_complete(key.step)
 }
 
 // Whether a program is spending its time limit, as it does unless it may be waiting for another.
@@ -410,8 +421,11 @@ fn Chain.end_if_hung(edit self, key: Key) {
   // A program is called hung once its patience has run out, and never before.
   spec was_idle = (old @processes)[key].idle
   spec patience = (old @limits).patience
-  spec has_run_out =
-    was_idle.waited >= patience * 10 or (key.role is :learner and was_idle.counted >= patience)
+  spec has_run_out = match key.role {
+    :teacher => was_idle.counted >= patience * 10 + (old @processes)[key].early.excused()
+    :learner => was_idle.counted >= patience or was_idle.waited >= patience * 10
+  }
+
   claim if not has_run_out { succeeds and identical(@relays, old @relays) }
   claim if has_run_out and key.role is :learner {
     succeeds and not @relays[key.step].is_listening()
@@ -422,7 +436,9 @@ fn Chain.end_if_hung(edit self, key: Key) {
 
   idle = @processes[key].idle
   is_overdue = match key.role {
-    :teacher => idle.waited >= @limits.patience * understudy_patience_factor
+    // Time that it lost while its input was coming may have left it that much work to catch up on.
+    :teacher => idle.counted
+      >= @limits.patience * understudy_patience_factor + @processes[key].early.excused()
     :learner =>
       idle.counted >= @limits.patience or idle.waited >= @limits.patience * crowded_patience_factor
   }

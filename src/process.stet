@@ -30,6 +30,8 @@ pub data Process {
   grace: Duration = 0s,
   // How long it has taken over its whole step. This only runs for a learner with a time limit.
   total: Stopwatch = Stopwatch.new(),
+  // How long it has run while its input was still coming. This only runs for a teacher's version.
+  early: Stopwatch = Stopwatch.new(),
   // Whether its output is being left unread until the teacher's version catches up.
   is_held_back: Bool = false,
   ended: MonotonicTime? = none,

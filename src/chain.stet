@@ -381,6 +381,13 @@ fn Chain.is_early(self, key: Key) -> Bool {
 
 // Whether a program is spending its time limit, as it does unless it may be waiting for another.
 fn Chain.is_timed(self, key: Key) -> Bool {
+  // Once its turn has come, nothing stops the clock of a running program that could still be right.
+  spec program = @processes[key]
+  spec is_running = @relays[key.step].is_listening() and program.ended is none
+  claim if key.role is :learner and @limits.time is not none and @has_turn(key.step) {
+    if is_running and program.output_bytes <= 200 * 1024 * 1024 + 5_000_001 { result }
+  }
+
   @limits.time is not none
     and key.role is :learner
     and @has_turn(key.step)

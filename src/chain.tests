@@ -279,11 +279,41 @@ test "a slow teacher's version has no time limit, and doesn't change the learner
   expect judged([step_of("Ana", steady(pause), teacher)], time: 5s) == [outcome]
 }
 
-test "a program spends none of its time limit while it's held back for its understudy" {
-  (pause, verdict) = each((20900ms, Verdict.flawless), (21100ms, out_of_time))
-  line = ScriptStep.stdout("b".repeat(head_start_bytes) + "\n")
-  expect judged([step_of("Ana", [line, :sleep(pause)], [:sleep(20s), line])], time: 1s)
-    == [(1, verdict)]
+table Burst | bytes: Size {
+  short     | 10
+  long      | 50_000
+  huge      | 150_000
+}
+
+// A program writes a record, and then may pause for 400ms.
+data Beat { burst: Burst, pauses: Bool }
+type Beats = List<Beat> where it.size <= 5
+
+test "however far a program is ahead of its understudy, it has just its time limit" (
+  beats: Beats,
+  is_practice: Bool,
+) {
+  set_time_limit(120s)
+  var learner = List<ScriptStep>(), teacher: List<ScriptStep> = [:sleep(3s)], pauses = 0, credit = 0
+  for beat in beats {
+    record = ScriptStep.stdout("b".repeat(beat.burst.bytes) + "\n")
+    teacher.push(record)
+    learner.push(record)
+    if pauses < 3 { credit += 1 }
+    if beat.pauses {
+      learner.push(:sleep(400ms))
+      pauses += 1
+    }
+  }
+
+  steps = [step_of("Ana", learner, teacher)]
+  if is_practice {
+    mine = practiced(steps, time: 1s)
+    expect mine.credit == credit
+      and mine.ending == if pauses < 3 { :exited(0) } else { :out_of_time }
+  } else {
+    expect judged(steps, time: 1s) == [(credit, if pauses < 3 { :flawless } else { out_of_time })]
+  }
 }
 
 test "a program spends none of its time limit waiting for a processor" {

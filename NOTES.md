@@ -27,7 +27,7 @@ Rule 10 doesn't cover a program that's slow to start. A learner's clocks start o
 - In class, a record is right if it's the same, byte for byte, as the teacher's at the same position. So `12.5` for `12.50` is wrong, and so are the right records in another order.
 - A program that works in silence past its patience is hung, even if it would have been right. That includes one that reads everything at once, as Python does with a small input.
 - With a time limit, an understudy may get its input before the learner's turn comes. The learner's patience then starts later, by as long as a practice would have waited for that understudy.
-- The time limit runs while a learner's own understudy is still working, unlike the patience. But a program that has written more than 64 KiB is held back whenever it's ahead of its understudy, and that time doesn't count.
+- A program that has written more than any right one could, which is 200 MiB and a CR for each of 5,000,000 records, is held back until its understudy has caught up. Its time limit doesn't run again until the understudy has finished.
 - If the patience and the time limit run out together, it's the time limit that ended the program.
 - If a teacher's version fails, nothing is known to be right, so the run stops with no budget, no credit and no new notes.
 - An understudy that waited for a processor while its input was still coming gets that much more patience, to catch up.

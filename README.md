@@ -34,7 +34,7 @@ Bruno's note shows the wrong record, and the one receipt that brings it about. H
 A command is a shell line, in any language, that reads records on standard input and writes records on standard output. A record is a line. Without RECEIPTS, the first step gets the runner's standard input. A later step gets each record as soon as the teacher's version of the step before has written it, since a right record is the same whoever is credited with it. So the teacher's versions go at their own pace, whatever the learners' programs do.
 
 - `--patience` (3s) is how long a learner's program may go without taking input or writing a record. Its clock starts only once the earlier steps and its own understudy have finished. Working, sleeping and being blocked all count, and waiting for a processor doesn't. But a program is hung anyway once it has kept the class waiting for ten times the patience at a stretch, on the clock. An understudy gets ten times the patience, once the understudy before it has finished. Its waits for a processor never count, so one that loops forever takes longer to stop on a busy machine.
-- `--time-limit` (none) is the most time that each learner's program may take over its whole step, however steadily it reads and writes, such as `30s`. A program that uses it up has hung: it's stopped and keeps its credit, the understudy takes over, and the note says "It used up its time limit." The patience still applies, and whichever runs out first ends the program. Waiting for an earlier step or for a processor doesn't count. So that everybody has the same time, the learners' programs take turns: each gets its input only once the earlier steps have handed on all of theirs, and its clock starts then. **One that then reads everything at once and works silently may run out of patience,** though it would keep up without a time limit. An understudy has no time limit, and doesn't wait for a turn.
+- `--time-limit` (none) is the most time that each learner's program may take over its whole step, however steadily it reads and writes, such as `30s`. A program that uses it up has hung: it's stopped and keeps its credit, the understudy takes over, and the note says "It used up its time limit." The patience still applies, and whichever runs out first ends the program. Waiting for an earlier step or for a processor doesn't count. The clock runs while the program's own understudy is still working, however far ahead of it the program gets. So that everybody has the same time, the learners' programs take turns: each gets its input only once the earlier steps have handed on all of theirs, and its clock starts then. **One that then reads everything at once and works silently may run out of patience,** though it would keep up without a time limit. An understudy has no time limit, and doesn't wait for a turn.
 - `--memory` (1G) limits each process of a learner's program, as `ulimit -d` does. You can give more or less, such as `2G` or `500M`.
 - A teacher's version fails as soon as its output in one step passes 5,000,000 records or 200 MiB, counting line endings and an unfinished line. Exactly that much is allowed.
 - The exit code is 0 if the budget was finished, with or without takeovers. It's 1 if a teacher's version failed, 2 if the class couldn't start, and 3 if the display or a note couldn't be written.
@@ -52,7 +52,7 @@ To find a small example, both versions of a step with a mistake are run again af
 - Each learner's search has its own copy, in `notes/tmp-…~`. If that can't be made, as on a full disk, the example is the whole input.
 - The copy is removed afterward, also at Ctrl-C. If the runner is killed outright, remove it yourself. It has links to the folders around the class's, which `rm -r` doesn't follow.
 
-This isn't a sandbox: the programs run with your rights. All records are kept in memory, and a million of them through six steps took about a second and 460 MB.
+This isn't a sandbox: the programs run with your rights. All records are kept in memory, and a million of them through six steps took about a second and 460 MB. With a time limit, a program that prints without end beside a slow understudy can add about 200 MiB, one at a time.
 
 ## Practicing
 `--practice NAME` runs one learner's program, with the teacher's versions up to and including that step. NAME may be in any capitals, and a note with a mistake has the line to type. A report replaces the budget and the table:
@@ -96,6 +96,7 @@ Proved for the whole chain, whatever its programs do (src/chain.stet, src/feed.s
 - A learner's patience doesn't run until the earlier steps have handed on everything and their understudy has finished. It starts again when their program is seen to read a byte or write a record. It runs out only once the time counted has reached it, or the time on the clock is ten times that.
 - A program that's found working or waiting for a processor is charged no more than the processor time that it got (src/stopwatch.stet).
 - Only a learner has a time limit, and it doesn't run until the earlier steps have handed on everything. With a limit, their program gets no input before then.
+- Once a learner's turn has come, their time limit is set to run for as long as their program is running and has written no more than a right one could. The runner never pauses the output of a program that's being timed.
 - When the runner checks a time limit, it ends the program's turn if the time counted has reached the limit, and never otherwise. The program keeps its credit.
 - Each learner's program is given a limit on its memory. Its size, and passing it on to Linux, are only tested.
 - An understudy is called hung only once the time counted against it has reached ten times the patience, however long that takes on the clock.
@@ -103,7 +104,7 @@ Proved for the whole chain, whatever its programs do (src/chain.stet, src/feed.s
 - Output stops the run just when it takes a teacher's version past one of its two limits.
 - The display begins with all the records of the teacher's version of the last step. That the steps' results reach the display in the right order is only tested.
 
-**It isn't proved that a program which takes too long is stopped.** Measuring the time, running the clocks, checking them often, stopping the program, and saying which limit ran out first are only tested. A time limit doesn't run at all while a program that has written more than 64 KiB is ahead of its understudy.
+**It isn't proved that a program which takes too long is stopped.** Measuring the time, running the clocks, checking them often, stopping the program, and saying which limit ran out first are only tested.
 
 Proved for a practice (src/relay.stet, src/attempt.stet, src/comparison.stet):
 - Its credit and verdict follow the rules above for one step, as the class's do. It finds nothing to fix just when that verdict has no mistake. That a program behaves the same in the copy, and printing the report and its exit code, are only tested.

@@ -34,16 +34,15 @@ const look_interval = 10ms
 // How far a learner's unfinished line may outgrow the right one before it's judged as it stands.
 const overrun_bytes = 64 << 10
 
-// A program can't be timed while it's held back, so one with a time limit may write this much
-// first.
-const head_start_bytes = 64 << 10
-
 // This much input or output at once, half of a pipe, shows that the runner isn't keeping up.
 const backlog_bytes = 32 << 10
 
 // The most that an understudy may write, since the runner keeps all of it in memory.
 const max_understudy_records = 5_000_000
 const max_understudy_bytes = 200 << 20
+
+// The most that a right program can write, with a CR in each line and an LF after the last.
+const max_right_bytes = max_understudy_bytes + max_understudy_records + 1
 
 // `memory` is in bytes. It and `time` apply only to the learners' programs.
 pub data Limits { patience: Duration, memory: Int, time: Duration? = none }
@@ -242,13 +241,17 @@ fn Chain.advance(edit self) {
   @is_behind = false
   while @running.next() is some(event) { @handle(event) }
   for key in @processes.keys() {
+    if key.role is :learner { @catch_up(key.step) }
+  }
+
+  for key in @processes.keys() {
     if @running.has(key) { @feed(key) }
   }
 
   @run_time_limits(woke)
   if Clock.monotonic() >= @next_look { @look_at_programs() }
   for key in @processes.keys() {
-    if key.role is :learner { @end_if_out_of_time(key.step) }
+    if key.role is :learner and @end_if_out_of_time(key.step) { @catch_up(key.step) }
     @end_if_hung(key)
   }
 
@@ -257,35 +260,78 @@ fn Chain.advance(edit self) {
   }
 }
 
-// Stops a learner's program once it's no longer heard. Until then, this keeps one that prints
-// without end from filling the runner's memory: it's left to wait on a full pipe for the teacher.
-fn Chain.restrain_learner(edit self, step: Size) {
-  // A program that's stopped counts as hung, so one that's still being heard never is.
-  claim every Children<Key>.stop(_, stopped) returned _ {
-    stopped == Key { step, role: :learner } and not @relays[step].is_listening()
+// Hears as much of what a learner's program has done as the teacher's version has caught up with.
+fn Chain.catch_up(edit self, step: Size) {
+  key = Key { step, role: :learner }
+  loop {
+    @judge_flood(step)
+    if not @relays[step].is_listening() {
+      @processes[key].backlog.clear()
+      return
+    }
+
+    if @is_too_far_ahead(step) { return }
+    chunk = @processes[key].backlog.pop_front() else break
+    if @relays[step].is_practice { @processes[key].quota.add(chunk) }
+    @hear_output(key, chunk)
   }
 
-  claim if not @relays[step].is_listening() { Children<Key>.stop called }
+  if @processes[key].ending is some(ending) { @end(key, ending) }
+}
 
-  key = Key { step, role: :learner }
+// Doesn't wait for the end of a line, or of a practice, that has gone on for too long.
+fn Chain.judge_flood(edit self, step: Size) {
+  is_overrun = @is_overrun(step)
   edit relay = @relays[step]
-  edit learner = @processes[key]
-  begun = learner.output.unfinished.size
-  is_overrun = begun > (relay.next_expected()?.size else 0) + overrun_bytes
+  edit learner = @processes[Key { step, role: :learner }]
   can_judge = relay.next_expected() is not none or relay.has_all_expected
   if relay.is_practice {
+    begun = learner.output.unfinished.size
     if relay.has_all_expected and attempt.is_too_much(relay, learner.quota, begun) {
       relay.learner_ended(:wrote_too_much)
     }
   } else if is_overrun and can_judge and learner.output.end_line() is some(line) {
     relay.learner_wrote(line)
   }
+}
 
-  if relay.is_listening() {
-    may_be_flooding = (is_overrun or learner.quota.is_passed) and not relay.has_all_expected
-    has_head_start = @limits.time is not none and learner.output_bytes <= head_start_bytes
-    learner.is_held_back = (relay.is_learner_ahead() and not has_head_start) or may_be_flooding
-    @running.pause(key, :output, learner.is_held_back)
+fn Chain.is_overrun(self, step: Size) -> Bool {
+  begun = @processes[Key { step, role: :learner }].output.unfinished.size
+  begun > (@relays[step].next_expected()?.size else 0) + overrun_bytes
+}
+
+// Whether a learner's program can't be judged any further until its understudy has written more.
+fn Chain.is_too_far_ahead(self, step: Size) -> Bool {
+  relay = @relays[step]
+  may_be_flooding = @is_overrun(step) or @processes[Key { step, role: :learner }].quota.is_passed
+  relay.is_learner_ahead() or (may_be_flooding and not relay.has_all_expected)
+}
+
+// Whether what a learner's program does from now on can make any difference.
+fn Chain.is_in_play(self, step: Size) -> Bool {
+  @relays[step].is_listening() and @processes[Key { step, role: :learner }].ending is none
+}
+
+// Stops a learner's program once it's out of play. Until then, this keeps one that prints without
+// end from filling the runner's memory: it's left to wait on a full pipe for the teacher. That wait
+// couldn't be told from a pause of its own, so a program that's being timed adds to its backlog
+// instead. The learners take turns, so only one at a time does.
+fn Chain.restrain_learner(edit self, step: Size) {
+  // A program that's stopped counts as hung, so one that's still in play never is.
+  claim every Children<Key>.stop(_, stopped) returned _ {
+    stopped == Key { step, role: :learner } and not @is_in_play(step)
+  }
+
+  claim if not @is_in_play(step) { Children<Key>.stop called }
+
+  // Nobody is timed while they're left to wait.
+  claim every Children<Key>.pause(_, paused, _, is_on) returned _ {
+    not (is_on and @is_timed(paused))
+  }
+
+  key = Key { step, role: :learner }
+  if @is_in_play(step) {
+    @running.pause(key, :output, @is_too_far_ahead(step) and not @is_timed(key))
   } else {
     @running.stop(key)
   }
@@ -383,7 +429,7 @@ fn Chain.is_early(self, key: Key) -> Bool {
 fn Chain.is_timed(self, key: Key) -> Bool {
   // Once its turn has come, nothing stops the clock of a running program that could still be right.
   spec program = @processes[key]
-  spec is_running = @relays[key.step].is_listening() and program.ended is none
+  spec is_running = @relays[key.step].is_listening() and program.ending is none
   claim if key.role is :learner and @limits.time is not none and @has_turn(key.step) {
     if is_running and program.output_bytes <= 200 * 1024 * 1024 + 5_000_001 { result }
   }
@@ -391,11 +437,12 @@ fn Chain.is_timed(self, key: Key) -> Bool {
   @limits.time is not none
     and key.role is :learner
     and @has_turn(key.step)
-    and @relays[key.step].is_listening()
-    and not @processes[key].is_held_back
+    and @is_in_play(key.step)
+    and (@relays[key.step].has_all_expected or @processes[key].output_bytes <= max_right_bytes)
 }
 
-fn Chain.end_if_out_of_time(edit self, step: Size) {
+// Returns whether it ended the program.
+fn Chain.end_if_out_of_time(edit self, step: Size) -> Bool {
   require step < @relays.size and @processes.has(Key { step, role: :learner })
 
   spec was = (old @processes)[Key { step, role: :learner }]
@@ -403,23 +450,24 @@ fn Chain.end_if_out_of_time(edit self, step: Size) {
     (old @limits).time is some(most) and max(was.total.counted, was.idle.counted) >= most
 
   // A program is out of time once its limit is used up, and never before, nor without a limit.
-  claim if not has_run_out { identical(@relays, old @relays) }
-  claim if has_run_out { not @relays[step].is_listening() }
+  claim if not has_run_out { identical(@processes, old @processes) }
+  claim if has_run_out { not @is_in_play(step) }
 
   // It costs the learner none of their records.
-  claim @relays[step].written == (old @relays)[step].written
-  claim @relays[step].credited >= (old @relays)[step].credited
+  claim identical(@relays, old @relays)
+  claim @processes[Key { step, role: :learner }].backlog == was.backlog
 
-  limit = @limits.time else return
-  learner = @processes[Key { step, role: :learner }]
+  limit = @limits.time else return false
+  edit learner = @processes[Key { step, role: :learner }]
 
   // Both clocks are estimates, but the whole step is never shorter than its latest stretch.
   overdue = max(learner.total.counted, learner.idle.counted) - limit
-  if overdue < 0s { return }
+  if overdue < 0s or learner.ending is not none { return false }
 
   // Both may have run out since the last look.
   was_patience_first = learner.idle.counted - @limits.patience > overdue
-  @relays[step].learner_ended(if was_patience_first { :hung } else { :out_of_time })
+  learner.ending = if was_patience_first { :hung } else { :out_of_time }
+  true
 }
 
 fn Chain.end_if_hung(edit self, key: Key) {
@@ -513,15 +561,22 @@ fn Chain.handle(edit self, event: children.Event<Key>) {
     :output(key, chunk) => {
       if chunk.size >= backlog_bytes { @is_behind = true }
       @processes[key].output_bytes += chunk.size
-      if key.role is :learner and @relays[key.step].is_practice { @processes[key].quota.add(chunk) }
-      for record in take @processes[key].output.add(chunk) { @hear(key, record) }
-      if key.role is :teacher and @has_written_too_much(key) { @end(key, :wrote_too_much) }
+      if key.role is :teacher {
+        @hear_output(key, chunk)
+        if @has_written_too_much(key) { @end(key, :wrote_too_much) }
+      } else if @is_in_play(key.step) {
+        @processes[key].backlog.push_back(chunk)
+      }
     }
     :error(key, chunk) => @processes[key].add_errors(chunk)
     :writable(_) => panic("input goes through each program's Feed")
     :exited(key, result) => {
       @processes[key].ended = Clock.monotonic()
-      @end(key, process.ending_of(result))
+      if key.role is :teacher {
+        @end(key, process.ending_of(result))
+      } else if @is_in_play(key.step) {
+        @processes[key].ending = process.ending_of(result)
+      }
     }
   }
 }
@@ -531,6 +586,10 @@ fn Chain.has_written_too_much(self, teacher: Key) -> Bool {
   writer = @processes[teacher]
   records = @relays[teacher.step].expected.size + min(writer.output.unfinished.size, 1)
   records > max_understudy_records or writer.output_bytes > max_understudy_bytes
+}
+
+fn Chain.hear_output(edit self, key: Key, chunk: [u8]) {
+  for record in take @processes[key].output.add(chunk) { @hear(key, record) }
 }
 
 fn Chain.hear(edit self, key: Key, take record: Record) {

@@ -32,8 +32,10 @@ pub data Process {
   total: Stopwatch = Stopwatch.new(),
   // How long it has run while its input was still coming. This only runs for a teacher's version.
   early: Stopwatch = Stopwatch.new(),
-  // Whether its output is being left unread until the teacher's version catches up.
-  is_held_back: Bool = false,
+  // What a learner's program has written, and then how it ended, wait here to be heard for as long
+  // as it's ahead of the teacher's version.
+  backlog: Deque<List<u8>> = Deque(),
+  ending: Ending? = none,
   ended: MonotonicTime? = none,
 }
 

@@ -25,3 +25,16 @@ expect_credit one_line 0 100
 expect_text class/learners/hoards/why memory
 peak_kb=$(awk '{ print $2 }' class/teacher/peak)
 [ "$peak_kb" -lt 100000 ] || fail "the runner grew to $peak_kb KB"
+
+# A program that's being timed may get about 200 MiB ahead, but only one at a time.
+echo manga > one
+new_class
+n=0
+for flood in yes 'cat /dev/zero' yes 'cat /dev/zero'; do
+  n=$((n + 1))
+  add_step "flood$n" "$flood" "cat > seen$n; sleep 1; $note_peak; cat seen$n"
+done
+run_class 0 one --time-limit 1m --memory 100M
+expect_credit flood4 0 1
+peak_kb=$(awk '{ print $2 }' class/teacher/peak)
+[ "$peak_kb" -lt 300000 ] || fail "with a time limit the runner grew to $peak_kb KB"

@@ -35,7 +35,7 @@ const look_interval = 10ms
 const overrun_bytes = 64 << 10
 
 // This much input or output at once, half of a pipe, shows that the runner isn't keeping up.
-const backlog_bytes = 32 << 10
+const burst_bytes = 32 << 10
 
 // The most that an understudy may write, since the runner keeps all of it in memory.
 const max_understudy_records = 5_000_000
@@ -78,8 +78,6 @@ type Chain {
   next_look: MonotonicTime,
   // The step whose understudy gets the next look, if its input is still coming.
   next_early_step: Size = 0,
-  // Whether a program has been reading or writing faster than the runner in this tick.
-  is_behind: Bool = false,
 }
   // Everybody is judged on correct input. What a program has read is a start of what the teacher's
   // version of the step before wrote, and it has seen the end only after all of that.
@@ -236,9 +234,8 @@ fn Chain.start(edit self, key: Key, program: class.Program) {
 
 // Waits for at most a tick, and deals with all that has happened.
 fn Chain.advance(edit self) {
-  @wait()
-  woke = Clock.monotonic()
-  @is_behind = false
+  for key in @processes.keys() { @processes[key].is_runner_behind = false }
+  woke = @wait()
   while @running.next() is some(event) { @handle(event) }
   for key in @processes.keys() {
     if key.role is :learner { @catch_up(key.step) }
@@ -338,7 +335,8 @@ fn Chain.restrain_learner(edit self, step: Size) {
 }
 
 // Waits for the programs, and charges that time to the ones that are holding up their steps.
-fn Chain.wait(edit self) {
+// Returns when the runner went back to work.
+fn Chain.wait(edit self) -> MonotonicTime {
   began = Clock.monotonic()
   var limit = if @tick < timer_resolution { 0s } else { @tick }
 
@@ -350,6 +348,11 @@ fn Chain.wait(edit self) {
   tasks.limit_waits(limit, () => @running.wait())
   @tick = min(@tick * 2, longest_tick)
   @run_clocks(began)
+
+  // With no time to wait, all of it went on reading the programs' output.
+  if limit == 0s { return began }
+  @run_time_limits(began)
+  Clock.monotonic()
 }
 
 fn Chain.run_clocks(edit self, since: MonotonicTime) {
@@ -362,19 +365,18 @@ fn Chain.run_clocks(edit self, since: MonotonicTime) {
       if timed.grace > 0s { timed.grace -= waited } else { timed.idle.run(waited) }
     }
 
-    if @is_timed(key) { @processes[key].total.run(waited) }
     if @is_early(key) { @processes[key].early.run(waited) }
   }
 }
 
 // A busy program keeps the runner from waiting, so its time limit runs while the runner works too.
-// But if the runner is behind, a program that's asleep may be waiting for it.
+// But if the runner is behind that program, it may be asleep because it's waiting for the runner.
 fn Chain.run_time_limits(edit self, since: MonotonicTime) {
   spent = min(Clock.monotonic() - since, longest_tick)
   for key in @processes.keys() {
     if not @is_timed(key) { continue }
-    edit total = @processes[key].total
-    if @is_behind { total.run_for_work(spent) } else { total.run(spent) }
+    edit timed = @processes[key]
+    if timed.is_runner_behind { timed.total.run_for_work(spent) } else { timed.total.run(spent) }
   }
 }
 
@@ -396,6 +398,7 @@ fn Chain.look_at_programs(edit self) {
 
   @next_early_step = (@next_early_step + 1) % @relays.size
   @run_clocks(began)
+  @run_time_limits(began)
 
   // However many processes there are, looking takes a tenth of a processor at most.
   @next_look = Clock.monotonic() + max(look_interval, (scheduler.own_work() - work_before) * 10)
@@ -541,7 +544,7 @@ fn Chain.feed(edit self, key: Key) {
   input = if key.step == 0 { @receipts } else { @relays[key.step - 1].expected[..] }
   edit fed = @processes[key]
   if edit fed.input is some(feed) and feed.refill(input, is_complete) {
-    if feed.latest_read >= backlog_bytes { @is_behind = true }
+    if feed.latest_read >= burst_bytes { fed.is_runner_behind = true }
     fed.idle = Stopwatch.new()
     @tick = shortest_tick
   }
@@ -559,7 +562,7 @@ fn Chain.handle(edit self, event: children.Event<Key>) {
   @tick = shortest_tick
   match event {
     :output(key, chunk) => {
-      if chunk.size >= backlog_bytes { @is_behind = true }
+      if chunk.size >= burst_bytes { @processes[key].is_runner_behind = true }
       @processes[key].output_bytes += chunk.size
       if key.role is :teacher {
         @hear_output(key, chunk)

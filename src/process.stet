@@ -30,6 +30,8 @@ pub data Process {
   grace: Duration = 0s,
   // How long it has taken over its whole step. This only runs for a learner with a time limit.
   total: Stopwatch = Stopwatch.new(),
+  // Whether it has been reading or writing faster than the runner in this tick.
+  is_runner_behind: Bool = false,
   // How long it has run while its input was still coming. This only runs for a teacher's version.
   early: Stopwatch = Stopwatch.new(),
   // What a learner's program has written, and then how it ended, wait here to be heard for as long

@@ -39,6 +39,18 @@ for quick in cat 'wc -l'; do
   run_class 0 receipts --practice ana --time-limit 500ms
 done
 
+# The later understudies keep the runner busy all the while, which neither adds time nor takes any.
+seq 1000000 > receipts
+for program in cat 'sleep 1; cat'; do
+  new_class
+  add_step ana "$program" cat
+  for n in $(seq 12); do add_step "learner$n" '' cat; done
+  add_step last 'wc -l' 'wc -l'
+  rm -r class/learners/learner*
+  run_class 0 receipts --time-limit 400ms
+  if [ "$program" = cat ]; then expect_credit ana 1,000,000 0; else expect_credit ana 0 1,000,000; fi
+done
+
 # Seven classmates keep the one processor busy while they wait for their input, which costs neither
 # them nor ana any of the limit.
 pin="taskset -c $("$python" -c 'import os; print(max(os.sched_getaffinity(0)))')"

@@ -52,3 +52,31 @@ run_class 0 receipts --patience 2s
 [ "$(budget)" = 0 ] || fail "the budget is wrong"
 expect_text class/notes/finds_none/note.txt 'nothing to fix'
 expect_text class/notes/misses_end/note.txt 'It hung without writing record 1'
+
+# Whatever a program writes to its own input, it's given each of its records once.
+# expect_unharmed COUNT SCRIPT
+expect_unharmed() {
+  new_class
+  add_step ana "$2" cat
+  seq "$1" | "$PROGRAM" class --practice ana > out || fail "on $1 records, $2 got: $(cat out)"
+}
+
+python="$(python3 -c 'import sys; print(sys.executable)') -S"
+for count in 5 30000; do
+  for junk in 'echo junk' 'yes junk | head -n 1000'; do
+    for pause in : 'sleep 0.2'; do
+      expect_unharmed "$count" "sleep 0.2; read -r x; echo \$x; $junk > /dev/stdin; $pause; grep -v junk"
+    done
+  done
+
+  # These keep on writing there, and read a byte or a buffer at a time.
+  expect_unharmed "$count" 'while read -r x; do
+    [ "$x" = junk ] || { echo "$x"; case $x in *1) echo junk > /dev/stdin;; esac; }
+  done'
+  expect_unharmed "$count" "$python -c '
+import sys
+for line in sys.stdin:
+    if line != \"junk\\n\":
+        print(line, end=\"\")
+        if line.endswith(\"1\\n\"): open(\"/dev/stdin\", \"w\").write(\"junk\\n\")'"
+done

@@ -42,3 +42,33 @@ test "a program reads each record once, at any pace, and each read is noticed" (
 
   expect seen == whole and feed.is_closed
 }
+
+table Count | lines: Size {
+  one       | 1
+  few       | 7
+  many      | 9000
+}
+
+// Between two refills a program may do any number of things.
+type Deed = arrive(Count) | reads(Amount) | writes_back(Count) | refill
+type Deeds = List<Deed> where it.size <= 16
+
+test "a program reads each record once and whole, whatever it writes to its input" (deeds: Deeds) {
+  set_time_limit(120s)
+  var feed = Feed.open(), input = List<Record>(), seen = List<u8>()
+  for deed in deeds {
+    match deed {
+      :arrive(count) => for _ in 0..count.lines { input.push("record {input.size}".into_bytes()) }
+      :reads(amount) => _ = feed.read_as_program(edit seen, amount.bytes)
+      :writes_back(count) => _ = Net.write_some(feed.writer, "~\n".repeat(count.lines))
+      :refill => _ = feed.refill(input, false)
+    }
+  }
+
+  while not feed.is_closed {
+    _ = feed.read_as_program(edit seen, 50_000)
+    _ = feed.refill(input, true)
+  }
+
+  expect seen.split('\n').filter(line => line != "~".bytes).join("\n") == lines.join(input)
+}

@@ -5,7 +5,7 @@ None.
 
 ## Rules that must always hold
 1. The class gets the finished budget that the teacher's versions would make, whatever any learner's program does. Whether it gets one depends on no learner's program, nor on the time limit.
-2. My program is judged on correct input, whatever happened earlier in the chain.
+2. My program is judged on correct input, whatever happened earlier in the chain. Every program is given each record of its input once, in order.
 3. A takeover neither repeats nor skips a record.
 4. My program is credited with just the records that it really produced correctly, up to its first mistake.
 5. My program isn't called hung for time that it spent waiting for somebody else. That includes time that my classmates' programs took from it, short of ten times the patience at a stretch.
@@ -36,6 +36,7 @@ Rule 10 doesn't cover a program that's slow to start. A learner's clocks start o
 - A program ends cleanly if it exits with 0 and leaves no process running. A learner's program that writes every record and then doesn't, or writes one too many, keeps its credit, and only its note tells of the mistake.
 - No program has a terminal, even when the runner does, so opening /dev/tty fails at once.
 - An exit code from 129 to 159 is reported as the signal that a shell means by it, even if the program chose that code.
+- What a program writes to its own input is dropped, unless it reads that first. It then comes between two records, and may be part of a line. But it can land inside a record that's over 2 KiB, or that the program was halfway through when the runner first saw it write there.
 - A program takes input whenever it reads a byte from its pipe. Working through what it has already read into a buffer of its own doesn't count.
 - A record that's still in a program's own buffer when it's killed was never produced. So if it hangs or is killed by a signal with records missing, its note adds that it may have got further. Only Python is told not to buffer.
 - In class, an unfinished line that's 64 KiB longer than the right one is judged as it stands. In a practice it's one record if it's ever ended, and none otherwise.

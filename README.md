@@ -91,7 +91,7 @@ Proved for one step, given the records of its two programs in any order of arriv
 - The counts that are passed to the display are that credit and the rest of the step's output. A bar is full only if every record is credited to the learner.
 
 Proved for the whole chain, whatever its programs do (src/chain.stet, src/feed.stet):
-- Both programs of a step are given the receipts, or the records of the teacher's version of the step before, once each and in order. Their input is closed only after they've read the last. The proof assumes that the runner can take back all that's unread in a pipe, up to 64 KiB, with one read.
+- Both programs of a step are given the receipts, or the records of the teacher's version of the step before, once each and in order. Their input is closed only after they've read the last. The proof assumes that the runner can take back all that's unread in a pipe, up to 64 KiB, with one read. If a program writes to its own input, nothing is offered again unless it was found in the pipe. What that program then reads is only tested.
 - Whenever a teacher's version is fed, it's offered all that the one before it has written, whatever the learners have done and with any limits. So is a learner's program, unless there's a time limit.
 - A learner's patience doesn't run until the earlier steps have handed on everything and their understudy has finished. It starts again when their program is seen to read a byte or write a record. It runs out only once the time counted has reached it, or the time on the clock is ten times that.
 - A program that's found working or waiting for a processor is charged no more than the processor time that it got (src/stopwatch.stet).
@@ -122,7 +122,7 @@ It's checked on every run that each understudy has finished, and each learner ha
 
 The rest is only tested, with simulated programs and with real ones:
 - that each program is started in its own role and joined to its own pipes, that all it writes there reaches the judging, and that the run comes to an end
-- that programs get their input whole if they read slowly, don't block or enlarge their pipe
+- that programs get their input whole if they read slowly, don't block, enlarge their pipe or write to it
 - reading the receipts, and when a last line with no line ending counts
 - containing a learner's floods of output, and leaving no process behind
 - that a class doesn't start if the runner has too few open files for it

@@ -543,10 +543,14 @@ fn Chain.feed(edit self, key: Key) {
   is_complete = @is_input_complete(key.step)
   input = if key.step == 0 { @receipts } else { @relays[key.step - 1].expected[..] }
   edit fed = @processes[key]
-  if edit fed.input is some(feed) and feed.refill(input, is_complete) {
+  edit feed = fed.input else return
+  has_read = feed.refill(input, is_complete)
+
+  // A program that's writing to its input may have got in ahead of the offer.
+  if has_read or feed.latest_written > 0 { @tick = shortest_tick }
+  if has_read {
     if feed.latest_read >= burst_bytes { fed.is_runner_behind = true }
     fed.idle = Stopwatch.new()
-    @tick = shortest_tick
   }
 }
 

@@ -60,7 +60,12 @@ test "a program reads each record once and whole, whatever it writes to its inpu
     match deed {
       :arrive(count) => for _ in 0..count.lines { input.push("record {input.size}".into_bytes()) }
       :reads(amount) => _ = feed.read_as_program(edit seen, amount.bytes)
-      :writes_back(count) => _ = Net.write_some(feed.writer, "~\n".repeat(count.lines))
+      :writes_back(count) => {
+        // A real program would be blocked in the middle of this line, and not go on to another
+        // deed.
+        sent = Net.write_some(feed.writer, "~\n".repeat(count.lines))
+        if sent is :sent(bytes) and bytes % 2 == 1 { return }
+      }
       :refill => _ = feed.refill(input, false)
     }
   }

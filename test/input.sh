@@ -63,17 +63,18 @@ expect_unharmed() {
 
 python="$(python3 -c 'import sys; print(sys.executable)') -S"
 for count in 5 30000; do
-  for junk in 'echo junk' 'yes junk | head -n 1000'; do
+  for junk in 'echo junk' '(yes junk | head -n 500)'; do
     for pause in : 'sleep 0.2'; do
       expect_unharmed "$count" "sleep 0.2; read -r x; echo \$x; $junk > /dev/stdin; $pause; grep -v junk"
     done
   done
 
-  # These keep on writing there, and read a byte or a buffer at a time.
+  # These keep on writing there, and read a byte or a buffer at a time. The second shows the runner
+  # that it does before it reads, since one that's first seen in mid-record can split that record.
   expect_unharmed "$count" 'while read -r x; do
     [ "$x" = junk ] || { echo "$x"; case $x in *1) echo junk > /dev/stdin;; esac; }
   done'
-  expect_unharmed "$count" "$python -c '
+  expect_unharmed "$count" "echo junk > /dev/stdin; sleep 0.5; $python -c '
 import sys
 for line in sys.stdin:
     if line != \"junk\\n\":

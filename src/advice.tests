@@ -135,3 +135,24 @@ test "a report speaks of a buffer just when a program was cut off with any recor
   expect text.contains("may have got further, if it was holding printed records in a buffer")
     == (is_missing and ending is :hung | :out_of_time | :killed(_))
 }
+
+test "a difference that can't be seen is spelled out" {
+  expect contrast("R$ 5".bytes, "R$\u{a0}5".bytes) == """
+      expected: "R$ 5"
+      yours:    "R$<U+00A0>5"
+                   ^
+
+    """
+  expect contrast("pão".bytes, "pa\u{303}o".bytes) == """
+      expected: "pão"
+      yours:    "pa<U+0303>o"
+                  ^
+
+    """
+  expect contrast("\u{feff}sal,1".bytes, "\u{feff}sal,2".bytes) == """
+      expected: "<U+FEFF>sal,1"
+      yours:    "<U+FEFF>sal,2"
+                             ^
+
+    """
+}

@@ -156,3 +156,41 @@ test "a difference that can't be seen is spelled out" {
 
     """
 }
+
+// The ticket's characters, as ranges of code points.
+const unseen: List<(Int, Int)> = [
+  (0xa0, 0xa0),
+  (0xad, 0xad),
+  (0x300, 0x36f),
+  (0x2000, 0x200f),
+  (0x202f, 0x202f),
+  (0x2060, 0x2060),
+  (0xfeff, 0xfeff),
+]
+
+test "wherever a record is quoted, just the characters that can't be seen are spelled out" {
+  (first, last) = each(unseen)
+  code = each(first - 1..=last + 1)
+  record = "a{Char.of(u32(code)) else panic("it's a character")}"
+  spelled = "\"a<U+{code.hex(4).upper_ascii()}>"
+  for text in [
+    explained([record], ["b"], :exited(0)),
+    explained(["b"], [record], :exited(0)),
+    explained([], [record], :exited(0)),
+    explained([record], [], :hung),
+    explained(["b"], [], :hung, unfinished: record),
+    listing([copy record.bytes]),
+    reported(record, "b", :exited(0)),
+    reported("b", record, :exited(0)),
+    reported(record, "", :exited(0)),
+    reported("", record, :exited(0)),
+  ] {
+    expect text.contains(spelled) == (first <= code <= last)
+  }
+
+  // The mark is under the first difference, whether that's the character or comes after it.
+  if not (first <= code <= last) { return }
+  (right, marked) = each(("{record}1", "2"), ("ab2", "<U+"))
+  [_, yours, mark] = contrast(right.bytes, "{record}2".bytes).lines() else panic("it's three lines")
+  expect yours[mark.size - 1..].starts_with(marked)
+}

@@ -69,7 +69,9 @@ This isn't a sandbox: the programs run with your rights. All records are kept in
     Your record 6 was extra.
       yours:    "6"
 
-It shows the first five mistakes, and how the program ended if that wasn't cleanly. The program's last error messages go to standard error. The exit code is 0 if there's nothing to fix, and 4 if there is. It's 1 if a teacher's version failed, 2 if the practice couldn't start, and 3 if the report couldn't be written.
+Where a report or a note quotes a record, these characters are spelled out, as in `<U+00A0>`: U+00A0, U+00AD, U+0300 to U+036F, U+2000 to U+200F, U+202F, U+2060 and U+FEFF. The budget and the saved records keep their bytes.
+
+The report shows the first five mistakes, and how the program ended if that wasn't cleanly. The program's last error messages go to standard error. The exit code is 0 if there's nothing to fix, and 4 if there is. It's 1 if a teacher's version failed, 2 if the practice couldn't start, and 3 if the report couldn't be written.
 
 There's no takeover, so the program goes on until it ends or hangs, with the same patience, time limit and memory as in class. It's stopped, as "wrote too much", once it passes twice the teacher's number of records plus 100, or 200 MiB. Only its whole records within those limits are compared. As in class, a program may pass 200 MiB for as long as all of its records are right.
 

@@ -183,7 +183,7 @@ fn contrast(expected: [u8], yours: [u8]) -> Text {
   var same = 0
   while same < min(expected.size, yours.size) and expected[same] == yours[same] { same += 1 }
   from = expected[..max(same - context_bytes, 0)].trim_partial_char().size
-  column = unicode.display_width(lead_in(from) + visible(expected[from..same].trim_partial_char()))
+  column = unicode.display_width(lead_in(from) + spelled(expected[from..same].trim_partial_char()))
   """
       expected: {quote(expected, from)}
       yours:    {quote(yours, from)}
@@ -195,12 +195,28 @@ fn contrast(expected: [u8], yours: [u8]) -> Text {
 // The quotes show any spaces at a record's ends.
 fn quote(record: [u8], from: Size = 0) -> Text {
   rest = record[from..]
-  if rest.size <= 2 * context_bytes { return "{lead_in(from)}{visible(rest)}\"" }
-  "{lead_in(from)}{visible(rest[..2 * context_bytes].trim_partial_char())}\"…"
+  if rest.size <= 2 * context_bytes { return "{lead_in(from)}{spelled(rest)}\"" }
+  "{lead_in(from)}{spelled(rest[..2 * context_bytes].trim_partial_char())}\"…"
 }
 
 fn lead_in(from: Size) -> Text {
   if from > 0 { "…\"" } else { "\"" }
+}
+
+// Two records that differ shouldn't look the same.
+fn spelled(record: [u8]) -> Text {
+  var text = ""
+  for char in record.utf8_lossy().chars {
+    code = Int(char)
+    if is_unseen(code) { text.add("<U+{code.hex(4).upper_ascii()}>") } else { text.push_char(char) }
+  }
+
+  visible(text.bytes)
+}
+
+// Spaces other than the usual one, characters with no width, and accents that stand by themselves.
+fn is_unseen(code: Int) -> Bool {
+  code is 0xa0 | 0xad | 0x300..=0x36f | 0x2000..=0x200f | 0x202f | 0x2060 | 0xfeff
 }
 
 // A program may print anything, and none of it should control the reader's terminal.

@@ -35,6 +35,18 @@ pub fn find(scratch: Scratch, input: [Record], in_class: Turn, limits: Limits) -
     }
   }
 
+  // After a hang, the program has also hung on it with twice the patience and twice the time limit.
+  claim if result is some(small)
+      and in_class.relay.verdict is :mistaken(:stopped(:hung | :out_of_time)) {
+    any chain.rerun(_, records, used, _) returned outcome {
+      records == small.input
+        and used.patience == limits.patience * 2
+        and (if limits.time is some(time) { used.time == time * 2 } else { used.time is none })
+        and outcome is some(turn)
+        and turn.relay.verdict is :mistaken(:stopped(:hung | :out_of_time))
+    }
+  }
+
   claim before chain.rerun(tried, _, _, _) { identical(tried, scratch.steps[0]) }
   claim if result is not none { in_class.relay.verdict is :mistaken(_) }
   claim never uses Stdout

@@ -45,10 +45,16 @@ test "two crashes are alike if they end with the same words" {
 const right = Script { steps: [:stdout("right\n")] }
 const wrong = Script { steps: [:stdout("wrong\n")] }
 
-// In class the learner writes "wrong" for "right". On any part of the input, they play these
-// scripts.
-fn search(learner: Script, teacher: Script, teacher_in_class: Script = right) -> Example? {
-  Exec.register_once("/bin/sh", wrong, ["learner"])
+// Unless it's told otherwise, in class the learner writes "wrong" for "right". On any part of the
+// input, they play the first two scripts.
+fn search(
+  learner: Script,
+  teacher: Script,
+  teacher_in_class: Script = right,
+  learner_in_class: Script = wrong,
+  time: Duration? = none,
+) -> Example? {
+  Exec.register_once("/bin/sh", learner_in_class, ["learner"])
   Exec.register_once("/bin/sh", teacher_in_class, ["teacher"])
   Exec.register("/bin/sh", learner, ["learner"])
   Exec.register("/bin/sh", teacher, ["teacher"])
@@ -60,7 +66,7 @@ fn search(learner: Script, teacher: Script, teacher_in_class: Script = right) ->
   }
 
   input = List.filled_by(16, at => "{at}".into_bytes())
-  limits = Limits { patience: 3s, memory: 1 << 30 }
+  limits = Limits { patience: 3s, memory: 1 << 30, time }
   in_class = chain.run([step], input, limits)[0]
   Exec.register("find", Script {})
   io.make_folders("night/notes")
@@ -86,6 +92,14 @@ test "no new try starts once the search's time is up" {
   began = Clock.monotonic()
   expect search(Script { steps: [:sleep(24h)] }, right) is none
   expect 20s <= Clock.monotonic() - began < 24s
+}
+
+test "after a hang, a part is the example just if the program takes twice as long as it may" {
+  (time, limit) = each<(Duration?, Duration)>((none, 3s), (1s, 1s), (1m, 3s))
+  tenths = each(11, 19, 21, 1000)
+  slow = Script { steps: [:sleep(limit * tenths / 10), :stdout("right\n")] }
+  expect search(slow, right, learner_in_class: slow, time: time)?.input.size
+    == if tenths > 20 { 1 } else { none }
 }
 
 type Move = works | writes_record | writes_piece | complains

@@ -131,6 +131,26 @@ test "a note tells of the time limit, and has it in the line for practicing" {
   })
 }
 
+test "a hang's note has a line that gives the learner just their example, and fails" {
+  with_class(() => {
+    example = each("a\n", "\u{feff}a\n", "a\r\n")
+    answer("tidy", example.replace("\r", "\r\r").repeat(each(1, 3)))
+    answer("sum", budget)
+    answer("ana", tidied)
+    play("bia", [:read_to_end, :sleep(24h)])
+    expect run_command("night receipts --patience 1s").exit_code == 0
+    note = read_file("night/notes/Bia/note.txt") else panic("there's no note")
+    line = note.lines().first_where(line => line.contains("input.txt --practice Bia --patience 1s"))
+    expect line is not none
+
+    before = Exec.calls.size
+    expect run_command((line else "").trim_prefix("  understudy ")).exit_code == 4
+    expect Exec.calls[before..].all(words => not words.has("tidy"))
+    run = Exec.calls.find_last_where(words => words.has("bia")) else panic("it never ran")
+    expect Exec.stdin_of(run) == example
+  })
+}
+
 test "each learner's note is about their own program, and is replaced by the next run" {
   with_class(() => {
     answer_as_teacher()

@@ -9,7 +9,7 @@ None.
 3. A takeover neither repeats nor skips a record.
 4. My program is credited with just the records that it really produced correctly, up to its first mistake.
 5. My program isn't called hung for time that it spent waiting for somebody else. That includes time that my classmates' programs took from it, short of ten times the patience at a stretch.
-6. My mistake is shown to me, with an example that really fails, and never to the class.
+6. My mistake is shown to me, with an example that really fails, and never to the class. If my program behaves the same each time, it still fails when I practice on that example.
 7. When the run is over, none of the class's programs is still running.
 8. Looking for an example never changes the class's files outside `notes/`.
 9. A run removes no file in `notes/` other than those that the runner writes.
@@ -43,6 +43,7 @@ Rule 10 doesn't cover a program that's slow to start. A learner's clocks start o
 - A learner whose program can't be started gets a takeover like anybody else, as when their folder or program is missing, their folder is a link that leads out of the class's, or the system refuses another process.
 - Each learner has one step, so two names can't be the same, even in different capitals.
 - After the display, a step with a mistake is run again, in both versions, on parts of its input. A part is the example only if the teacher's version accepts it and the learner's makes the same mistake as in class. A try is dropped once it has taken the patience longer than the step did in class, not counting the learner's waits for a processor since it last read or wrote, or the teacher's version has written twice as much and 64 KiB more. No new try starts after 20 seconds for that learner, and if none worked the example is the whole input.
+- After a hang, the smallest part that was found is tried with twice the limits, and may take twice as long. If it doesn't hang then, a second search of 20 seconds looks for a longer part that does.
 - A hang or crash on a part is the same mistake if it ends in the same way, with records missing in both runs or in neither. So a step that writes only a total may get an example on which it hangs for another reason.
 - A learner's tries share one copy of the class's folder, so each sees what the ones before it wrote. The 20 seconds start once it's made.
 - A copy of the class leaves out sockets, devices, what the runner can't read, and what's removed while the copy is being made.

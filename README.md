@@ -48,6 +48,7 @@ Waits for a processor are estimated from /proc, by a look at all of a program's 
 - If Linux has no /proc/PID/task/PID/children, or hides it, all of the time counts.
 
 To find a small example, both versions of a step with a mistake are run again after the display, on parts of its input. They run in a copy of the class's folder, so its own files stay as the class left them, even if the search is interrupted. In the copy, `../` and links work as they did in class, except that the folders in `notes/` are empty.
+- Timing varies, so after a hang a part of the input is the example only if the program also hangs on it with twice the patience and twice the time limit. Otherwise the example is the whole input.
 - Files outside the class's folder, or named by an absolute path, aren't protected. Nor is one that a program names by way of some other folder, as in `../../lib/../night/saved`.
 - Each learner's search has its own copy, in `notes/tmp-…~`. If that can't be made, as on a full disk, the example is the whole input.
 - The copy is removed afterward, also at Ctrl-C. If the runner is killed outright, remove it yourself. It has links to the folders around the class's, which `rm -r` doesn't follow.
@@ -116,7 +117,7 @@ Proved for a practice (src/relay.stet, src/attempt.stet, src/comparison.stet):
 
 Also proved:
 - A stream is cut at every line feed, wherever its chunks end. No byte is lost, repeated or moved, except that a CR at the end of a line is dropped. Records are joined with one line feed after each.
-- A small example has really been run once, and the learner's program got the same verdict on it as in class. If it missed a record in class, it missed one there. The right output is the teacher's from that run. It isn't proved that the cause is the same, or that it will fail again, and an example for a time limit often doesn't.
+- A small example has really been run once, and the learner's program got the same verdict on it as in class. If it missed a record in class, it missed one there. The right output is the teacher's from that run. After a hang, the program has also hung on it with twice the patience and twice the time limit. It isn't proved that the cause is the same, or that it will fail again.
 - Saving a learner's note removes or replaces no name but those in the runner's list. That the list has just the five above, that it's done in the right folder, and that none of the five is left over, are only tested.
 - The code that runs the programs or searches for examples prints nothing. Stet prints a line of its own if a program's folder is a link out of the class's, or a copy of the class can't be removed.
 

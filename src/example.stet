@@ -5,7 +5,7 @@ import ./chain { Cost, Limits, Turn }
 import ./lines { Record }
 import ./scratch { Scratch }
 
-// After this long, the search settles for the smallest example that it has.
+// After this long, a search settles for the smallest example that it has.
 const search_time = 20s
 
 // Room for a part's output to be longer than the whole's, however short that was.
@@ -53,27 +53,60 @@ pub fn find(scratch: Scratch, input: [Record], in_class: Turn, limits: Limits) -
   claim never uses Log
 
   if not is_worth_seeking(input, in_class) { return none }
+  small = try smallest_part(scratch, input, in_class, limits, _ => true)
+  if not in_class.relay.verdict.is_hang() { return small }
+
+  // An endless loop hangs with any limits, so asking only now saves it a longer run at each try.
+  if hangs_with_twice(scratch, small.input, in_class, limits) { return small }
+
+  // A slow program has been cut down to where it barely hangs, and needs more than that.
+  smallest_part(scratch, input, in_class, limits, part => {
+    part.size > small.input.size and hangs_with_twice(scratch, part, in_class, limits)
+  })
+}
+
+// Returns the smallest part that's found to be suitable, and to show the same mistake.
+fn smallest_part(
+  scratch: Scratch,
+  input: [Record],
+  in_class: Turn,
+  limits: Limits,
+  is_suitable: fn([Record]) -> Bool,
+) -> Example? {
   deadline = Clock.monotonic() + search_time
-
-  // A version that's right on the whole input may never end on a part, as when it reads up to a
-  // last line that was left out. So a try may cost only a little more than the step did in class.
-  allowance = Cost {
-    time: in_class.cost.time + limits.patience,
-    bytes: 2 * in_class.cost.bytes + spare_bytes,
-  }
-
+  allowed = allowance(in_class, limits)
   var smallest: Example? = none
   shrink(input, in_class.relay.credited, candidate => {
     if Clock.monotonic() >= deadline or tasks.is_canceled() { return :give_up }
+    if not is_suitable(candidate) { return :reject }
 
     // If the teacher's version refuses these records, they aren't a correct input.
-    turn = chain.rerun(scratch.steps[0], candidate, limits, allowance) else return :reject
+    turn = chain.rerun(scratch.steps[0], candidate, limits, allowed) else return :reject
     if not is_same_mistake(turn, in_class, scratch.root) { return :reject }
     smallest = Example { input: copy candidate, expected: turn.relay.expected }
     :accept
   })
 
   smallest
+}
+
+// Timing varies, so a part that only just hangs wouldn't when the learner tries it.
+fn hangs_with_twice(scratch: Scratch, part: [Record], in_class: Turn, limits: Limits) -> Bool {
+  twice = Limits {
+    ..limits,
+    patience: limits.patience * 2,
+    time: limits.time.map(time => time * 2),
+  }
+
+  once = allowance(in_class, limits)
+  turn = chain.rerun(scratch.steps[0], part, twice, Cost { ..once, time: once.time * 2 })
+  turn is some(tried) and tried.relay.verdict.is_hang()
+}
+
+// A version that's right on the whole input may never end on a part, as when it reads up to a last
+// line that was left out. So a try may cost only a little more than the step did in class.
+fn allowance(in_class: Turn, limits: Limits) -> Cost {
+  Cost { time: in_class.cost.time + limits.patience, bytes: 2 * in_class.cost.bytes + spare_bytes }
 }
 
 // Any failure won't do. Leaving out records, such as a heading, can break a program in ways that

@@ -127,7 +127,9 @@ test "a note tells of the time limit, and has it in the line for practicing" {
     note = read_file("night/notes/Ana/note.txt") else panic("there's no note")
     expect note.contains("\nIt used up its time limit.\n")
     expect note.contains("--practice Ana --patience 3s --memory 1G --time-limit 1.5s\n")
-    expect read_file("night/notes/Ana/example-input.txt") == "C\n"
+
+    // It wouldn't use up twice the limit on any part.
+    expect read_file("night/notes/Ana/example-input.txt") is none
   })
 }
 

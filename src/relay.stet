@@ -33,6 +33,8 @@ pub type Mistake =
 
 pub type Verdict = undecided | flawless | mistaken(Mistake)
 
+pub fn Verdict.is_hang(self) -> Bool { self is :mistaken(:stopped(:hung | :out_of_time)) }
+
 pub type Relay {
   // In a practice the learner's program is heard to its end. It's judged just as it is in class.
   pub readonly is_practice: Bool,

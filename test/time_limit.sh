@@ -90,8 +90,8 @@ expect_credit Ana 2 3
 expect_credit Bruno 2 3
 expect_credit Caio 5 0
 
-# The example is just long enough for the time to run out with a record missing, as it did in class.
-seq 3 | cmp - class/notes/Bruno/example-input.txt
+# The example is just long enough for twice the time to run out.
+seq 4 | cmp - class/notes/Bruno/example-input.txt
 
 # A note's line practices with the same limit.
 understudy() { "$PROGRAM" "$@"; }

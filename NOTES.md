@@ -52,6 +52,7 @@ Rule 10 doesn't cover a program that's slow to start. A learner's clocks start o
 - A note has the last 4 KiB of the program's standard error. An understudy's is shown only if it fails.
 - The notes are kept off the class's screen, in files that only the user who ran the class can read. The learners' programs run as that same user, so this guards against accidents and not against snooping.
 - A note's line for practicing has the full paths of the class and the receipts, and the class's patience, memory and any time limit. If the receipts didn't come from a named file, the learner is asked to fill one in.
+- If a program ran out of patience in a class with a time limit, and its example is the whole input, the line for that example names the receipts where it can. The hang may depend on the earlier steps' pace, which `input.txt` doesn't have.
 - A practicing program that passes a limit on its output "wrote too much", even if it ended before it could be stopped. As for a teacher's version, line endings and a line that has been begun count towards the limits, and exactly that much is allowed.
 - A practice doesn't stop a program at 200 MiB for as long as it has made no mistake, since the class would credit it. With CR LF endings that's at most about 5 MB more.
 - A record's number has no commas, in a report as in a note.

@@ -82,6 +82,8 @@ The two outputs are compared from the start, by this rule. **It's a guess at wha
 - If there's no such skip, the pair counts as one wrong.
 - Once either output is used up, the rest of the other is missing or extra.
 
+If RECEIPTS is the `input.txt` or `example-input.txt` in that learner's own `notes/NAME/`, it goes straight to their step, and the earlier ones aren't run. A copy of it elsewhere counts as receipts. A hang's note has this line too, since its plain `cat … |` line doesn't check the time.
+
 A practice writes no notes. It runs in its own copy of the class's folder, which protects the same files as a search's does, and has the notes in it too. If the copy can't be made, nothing runs. Several practices and the class may run at once, and a file that the class is writing is copied as it's found. A program can tell the copy by its path, and because hard links and folders' permissions aren't kept.
 
 The slowest practice that was tried, with 5,000,000 records and 200 MiB all wrong, took 5 seconds and 1.6 GB.
@@ -131,7 +133,7 @@ The rest is only tested, with simulated programs and with real ones:
 - that a class doesn't start if the runner has too few open files for it
 - keeping the programs away from the class's screen and keyboard
 - the printed table, including that each row is the right learner's
-- the notes, their privacy, and that a note's line runs the program as the class did
+- the notes, their privacy, that a note's line runs the program as the class did, and that a practice on a hang's example fails
 - that the search for a small example finds one, and comes to an end
 - that the search and a practice run in a true copy of the class's folder, and leave the real one alone
 - where a practice's 200 MiB end, and that practices can run beside each other and the class

@@ -28,27 +28,59 @@ pub fn note(step: Step, turn: Turn, lesson: Lesson, example: Example? = none) ->
   :mistaken(mistake) =
     relay.verdict else return "{opening} wrote {records} with no mistake. There's nothing to fix.\n"
 
+  timing = if relay.verdict.is_hang() {
+    how_to_time(step.learner, mistake, lesson, example)
+  } else {
+    ""
+  }
+
   """
     {opening} is credited with {relay.credited.with_commas()} of {records}.
 
     {explain(mistake, turn, lesson.limits.patience)}
     {how_to_practice(step.learner, lesson)}
-    {how_to_repeat(shell_line(step, lesson.limits), example)}
+    {how_to_repeat(shell_line(step, lesson.limits), example, timing)}
     """
 }
 
 fn how_to_practice(learner: Str, lesson: Lesson) -> Text {
-  operands = shlex.join([lesson.class, lesson.receipts else "RECEIPTS"])
-  option = if learner.starts_with("-") { "--practice=" } else { "--practice " }
-  var limits = shlex.join(["--patience", "{lesson.limits.patience}", "--memory", lesson.memory])
-  if lesson.limits.time is some(time) { limits.add(" --time-limit {time}") }
   blank = if lesson.receipts is none { ", where RECEIPTS is a file of receipts" } else { "" }
   """
     To see all of your program's mistakes, or to check a fix, practice with this{blank}:
 
-      understudy {operands} {option}{shlex.quote(learner)} {limits}
+      {practice_line(learner, lesson, lesson.receipts else "RECEIPTS")}
 
     """
+}
+
+fn how_to_time(learner: Str, mistake: Mistake, lesson: Lesson, example: Example?) -> Text {
+  (what, name) = if example is none {
+    ("all of its input", "input.txt")
+  } else {
+    ("that", "example-input.txt")
+  }
+
+  var input = "{lesson.class}/notes/{learner}/{name}"
+
+  // With a time limit the understudy can start before the learner does, and so have finished
+  // sooner. It takes the earlier steps to bring that about again.
+  may_need_steps = example is none and lesson.limits.time is not none and mistake is :stopped(:hung)
+  if may_need_steps and lesson.receipts is some(receipts) { input = receipts }
+  """
+    To see whether it still hangs on {what}, practice with this:
+
+      {practice_line(learner, lesson, input)}
+
+    The plain line below doesn't check the time.
+
+    """
+}
+
+fn practice_line(learner: Str, lesson: Lesson, input: Str) -> Text {
+  option = if learner.starts_with("-") { "--practice=" } else { "--practice " }
+  var limits = shlex.join(["--patience", "{lesson.limits.patience}", "--memory", lesson.memory])
+  if lesson.limits.time is some(time) { limits.add(" --time-limit {time}") }
+  "understudy {shlex.join([lesson.class, input])} {option}{shlex.quote(learner)} {limits}"
 }
 
 // Runs the learner's command as the class did, whichever shell it's typed into.
@@ -59,9 +91,9 @@ fn shell_line(step: Step, limits: Limits) -> Text {
 
 // The input comes through a pipe, as in class. A program can go back in a file, and so may be right
 // on one.
-fn how_to_repeat(line: Str, example: Example?) -> Text {
+fn how_to_repeat(line: Str, example: Example?, timing: Str) -> Text {
   some(small) = example else {
-    return """
+    return timing + """
       Its input is in input.txt, and the right output is in expected.txt. To try it again, copy them
       to your folder and run:
 
@@ -75,7 +107,7 @@ fn how_to_repeat(line: Str, example: Example?) -> Text {
     {listing(small.input)}
     The right output for that is in example-expected.txt:
     {listing(small.expected)}
-    To try it, copy those files to your folder and run:
+    {timing}To try it, copy those files to your folder and run:
 
       cat example-input.txt | {line}
 

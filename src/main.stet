@@ -180,22 +180,35 @@ fn attempt_in_copy(
   })
 }
 
+// Returns the step that a practice of step `at` starts from, and its input. What's saved with a
+// learner's note has already been through the earlier steps.
+fn practice_input(options: Options, steps: [Step], at: Size) -> (Size, List<Record>) {
+  folder: Path = "{options.class.path()}/notes"
+  if options.receipts is some(file)
+      and notes.is_saved_input(folder, steps[at].learner, file.path()) {
+    return (at, notes.read_input(file.path()))
+  }
+
+  (0, read_receipts(options.receipts))
+}
+
 // This takes no lock, since it shares no file with the class or with another practice.
 fn practice(options: Options, steps: [Step], name: Str) -> u8 {
   at = class.find_learner(steps, name)
     else return report(:bad_setup, "this class has no learner named \"{name}\"")
 
-  receipts = read_receipts(options.receipts) catch e { return report(:bad_setup, "{e}") }
+  (first, input) = practice_input(options, steps, at) catch e { return report(:bad_setup, "{e}") }
+  practiced = steps[first..=at]
 
   // The signal is put off until the copy of the class has been removed.
   (finished, received) = sockets.until_signal([:int, :term, :hup], 5s, () => {
-    attempt_in_copy(options.class.path(), steps[..=at], receipts, options.limits()) catch e {
+    attempt_in_copy(options.class.path(), practiced, input, options.limits()) catch e {
       if not tasks.is_canceled() { fail e }
       none
     }
   }) catch e {
     return match e {
-      chain.UnderstudyFailed(failure) => report_understudy(steps, failure)
+      chain.UnderstudyFailed(failure) => report_understudy(practiced, failure)
       chain.OutOfFiles(_) => report_out_of_files()
       io.Error(_) | exec.RunError(_) =>
         report(:bad_setup, "the class couldn't be copied to practice in: {e}")

@@ -56,6 +56,21 @@ pub fn add_example(notes: Path, step: Step, turn: Turn, lesson: Lesson, small: E
   write(folder, "note.txt", advice.note(step, turn, lesson, small))
 }
 
+// Whether `file` is the input that was saved for a learner's step, or the small example of it.
+pub fn is_saved_input(notes: Path, learner: Str, file: Path) -> Bool {
+  ["input.txt", "example-input.txt"].any(name => {
+    // A practice doesn't need notes that it can't look at.
+    io.is_same_file(file, "{notes}/{learner}/{name}") catch _ { false }
+  })
+}
+
+// Gives back just the records that were saved, even one with a byte order mark or a CR.
+pub fn read_input(file: Path) -> List<Record> {
+  var records = List<Record>(), reader = io.reader(file)
+  while reader.read_until('\n') is some(record) { records.push(record) }
+  records
+}
+
 // The teacher may have made the folder. If it's a link this fails, since that could lead anywhere.
 fn open_private(notes: Path, learner: Str) -> io.Folder {
   claim never uses files except [

@@ -46,3 +46,13 @@ add_step Bia 'while read x; do [ "$x" != n3 ] || sleep 100; echo "$x"; done' cat
 seq 5 | run_class 0 --patience 500ms
 echo n3 | cmp - class/notes/Bia/example-input.txt
 expect_failing Bia example-input.txt
+
+# With a time limit, this one only runs out of patience because its understudy can start sooner.
+slow='n=0; while read x; do sleep 0.1; n=$((n + 1)); done; echo $n'
+seq 10 > receipts
+new_class
+add_step Ana cat 'while read x; do echo $x; sleep 0.1; done'
+add_step Bia "cat | ($slow)" "$slow"
+run_class 0 receipts --patience 500ms --time-limit 1m
+[ "$(grep -c '/receipts --practice' class/notes/Bia/note.txt)" = 2 ] || fail "Bia needs the receipts"
+run_class 4 receipts --practice Bia --patience 500ms --time-limit 1m

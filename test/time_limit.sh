@@ -95,5 +95,5 @@ seq 4 | cmp - class/notes/Bruno/example-input.txt
 
 # A note's line practices with the same limit.
 understudy() { "$PROGRAM" "$@"; }
-eval "$(grep -e --practice class/notes/Bruno/note.txt)" > out || :
+eval "$(grep -e 'five --practice' class/notes/Bruno/note.txt)" > out || :
 expect_text out 'Credit in class: 2.'

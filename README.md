@@ -43,7 +43,7 @@ Waits for a processor are estimated from /proc, by a look at all of a program's 
 - Work and sleep are right to about one look, and the limit on the clock may come a little late. A program that switches between them faster than that gets an estimate, which may be out by a tenth or so either way. It's never charged more than the time on the clock.
 - A program that switches every millisecond or so, on the same processor as the runner, may get about twice its time limit.
 - A little of the runner's own time for passing on records counts towards a time limit. For `cat` on 200 MiB, less than 0.15 seconds were counted in all.
-- Work that's done on several processors at once counts once. The work of a child that nothing ever waits for may be missed.
+- Work that's done on several processors at once counts once. The work of a child that nothing ever waits for is partly missed, so a program that keeps starting brief ones may get several times as long.
 - Waiting for memory or a disk is being blocked, even if a classmate's program is the cause.
 - If Linux has no /proc/PID/task/PID/children, or hides it, all of the time counts.
 

@@ -389,7 +389,7 @@ fn Chain.look_at_programs(edit self) {
     is_timed = @is_timed(key)
     is_early = @is_early(key) and key.step == @next_early_step
     if (is_idle or is_timed or is_early) and @running.child(key) is some(child) {
-      usage = scheduler.usage_of(Exec.pid(child))
+      usage = scheduler.usage_of(Exec.pid(child), edit @processes[key].caught)
       if is_idle { @processes[key].idle.look(usage) }
       if is_timed { @processes[key].total.look(usage) }
       if is_early { @processes[key].early.look(usage) }

@@ -5,6 +5,7 @@ import ./class { Program }
 import ./feed { Feed }
 import ./lines { Record, Splitter }
 import ./relay { Ending }
+import ./scheduler { Tally }
 import ./stopwatch { Stopwatch }
 
 // Enough for a traceback, however much the program prints before it.
@@ -34,6 +35,7 @@ pub data Process {
   is_runner_behind: Bool = false,
   // How long it has run while its input was still coming. This only runs for a teacher's version.
   early: Stopwatch = Stopwatch.new(),
+  caught: Tally = Tally.new(),
   // What a learner's program has written, and then how it ended, wait here to be heard for as long
   // as it's ahead of the teacher's version.
   backlog: Deque<List<u8>> = Deque(),

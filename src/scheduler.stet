@@ -13,10 +13,25 @@ const clock_tick = 10ms
 pub data Usage { work: Duration, wanted: Size }
 
 data Stat { parent: Int, work: Duration }
-data Thread { is_ready: Bool, processors: List<Int>, children: List<Int> }
+data Thread { id: Int, is_ready: Bool, processors: List<Int>, children: List<Int> }
+
+// The work that a program's threads were caught doing. Linux forgets the work of a child that
+// nothing waits for, so without this an endless loop of those would seem to get no processor.
+pub type Tally { by_thread: Map<Int, Duration> = Map(), total: Duration = 0s }
+
+pub fn Tally.new() -> Tally { Tally {} }
+
+fn Tally.add(edit self, pid: Int, thread: Int) {
+  times = io.read("/proc/{pid}/task/{thread}/schedstat") catch _ { return }
+  nanoseconds = times.cut(' ').0.to_int() else return
+  edit known = @by_thread.get_or_insert(thread, 0s)
+  more = max(1us * (nanoseconds / 1000) - known, 0s)
+  known += more
+  @total += more
+}
 
 // Covers all the processes of a child that was started as a tree. Returns none if Linux won't say.
-pub fn usage_of(child: Int) -> Usage? {
+pub fn usage_of(child: Int, edit caught: Tally) -> Usage? {
   // The child's parent is the process that keeps the tree, and adopts the orphans in it.
   keeper = (try read_stat(child)).parent
   var pending: List<Int> = [keeper], seen = Set.of([keeper])
@@ -35,6 +50,7 @@ pub fn usage_of(child: Int) -> Usage? {
       if thread.is_ready {
         ready += 1
         processors.extend(thread.processors)
+        caught.add(pid, thread.id)
       }
 
       for born in thread.children {
@@ -44,7 +60,8 @@ pub fn usage_of(child: Int) -> Usage? {
     }
   }
 
-  Usage { work, wanted: min(ready, max(processors.size, 1)) }
+  // Each of these may be too little, and neither too much.
+  Usage { work: max(work, caught.total), wanted: min(ready, max(processors.size, 1)) }
 }
 
 // The processor time that the runner itself has had.
@@ -74,6 +91,7 @@ fn read_thread(pid: Int, id: Int) -> Thread? {
   children = io.read("/proc/{pid}/task/{id}/children") catch _ { return none }
   status = io.read("/proc/{pid}/task/{id}/status") catch _ { return none }
   Thread {
+    id,
     is_ready: (try field(status, "State")).starts_with("R"),
     processors: try numbers_in(try field(status, "Cpus_allowed_list")),
     children: children.words().filter_map(word => word.to_int()),

@@ -56,3 +56,21 @@ add_step Ana "$(drip 0.1)" cat
 add_step Bruno "$add" "$sum 0.15"
 run_class 1 receipts --patience 200ms
 expect_text err 'hung, so nobody was judged'
+
+# One that loops forever is stopped even if its work is done by children that it never waits for.
+cat > careless.py << 'END'
+import os, signal, time
+signal.signal(signal.SIGCHLD, signal.SIG_IGN)
+while True:
+    done, held = os.pipe()
+    if os.fork() == 0:
+        while time.process_time() < 0.2: pass
+        os._exit(0)
+    os.close(held); os.read(done, 1); os.close(done)
+END
+new_class
+add_step Ana cat "$python -S $PWD/careless.py"
+code=0
+timeout 30 "$PROGRAM" class receipts --patience 100ms 2> err || code=$?
+[ "$code" = 1 ] || fail "a teacher's version that loops forever gave exit code $code"
+expect_text err 'hung, so nobody was judged'

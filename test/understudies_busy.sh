@@ -38,6 +38,14 @@ add_loops
 run_class 0 receipts --patience 80ms
 [ "$(budget)" = 20 ] || fail "the budget is wrong"
 
+# The same goes for a learner's program.
+new_class
+add_step ana cat 'while read x; do echo $x; sleep 0.1; done'
+add_step bia "$count 0.06" 'wc -l'
+for n in 1 2 3; do add_step "learner$n" "$spin" cat; done
+run_class 0 receipts --patience 450ms
+expect_credit bia 1 0
+
 # The loops don't save one that would hang without them.
 for hang in "$spin" 'sleep 100' "$count 1.2"; do
   new_class

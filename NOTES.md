@@ -30,7 +30,7 @@ Rule 10 doesn't cover a program that's slow to start. A learner's clocks start o
 - A program that has written more than any right one could, which is 200 MiB and a CR for each of 5,000,000 records, is held back until its understudy has caught up. Its time limit doesn't run again until the understudy has finished.
 - If the patience and the time limit run out together, it's the time limit that ended the program.
 - If a teacher's version fails, nothing is known to be right, so the run stops with no budget, no credit and no new notes.
-- An understudy that waited for a processor while its input was still coming gets that much more patience, to catch up.
+- A program that waited for a processor while its input was still coming gets that much more patience, to catch up. For a learner's, that starts once it has read something.
 - A takeover is final. The learner's program is killed, and earns nothing for later records, even if they would have been right.
 - A line may end in LF or CR LF, and an empty line is a record. A last line with no ending counts only if its program then ends cleanly.
 - A program ends cleanly if it exits with 0 and leaves no process running. A learner's program that writes every record and then doesn't, or writes one too many, keeps its credit, and only its note tells of the mistake.

@@ -76,7 +76,7 @@ type Chain {
   began: MonotonicTime,
   tick: Duration = shortest_tick,
   next_look: MonotonicTime,
-  // The step whose understudy gets the next look, if its input is still coming.
+  // The step whose programs get the next look, if their input is still coming.
   next_early_step: Size = 0,
 }
   // Everybody is judged on correct input. What a program has read is a start of what the teacher's
@@ -380,8 +380,8 @@ fn Chain.run_time_limits(edit self, since: MonotonicTime) {
   }
 }
 
-// Finds out whether the programs whose clocks are running have had a processor. Nearly all of the
-// understudies may be early, so those get a look by turns.
+// Finds out whether the programs whose clocks are running have had a processor. Nearly all of them
+// may be early, so those get a look by turns.
 fn Chain.look_at_programs(edit self) {
   (began, work_before) = (Clock.monotonic(), scheduler.own_work())
   for key in @processes.keys() {
@@ -424,8 +424,10 @@ fn Chain.is_understudy_gaining(self, key: Key) -> Bool {
     and @relays[..key.step].all(relay => relay.has_all_expected)
 }
 
+// Whether a program may be falling behind with input that's still coming. A learner's has to have
+// begun on it, or each endless loop would keep the class waiting for longer.
 fn Chain.is_early(self, key: Key) -> Bool {
-  key.role is :teacher and not @is_input_complete(key.step)
+  not @is_input_complete(key.step) and (key.role is :teacher or @processes[key].has_read)
 }
 
 // Whether a program is spending its time limit, as it does unless it may be waiting for another.
@@ -479,9 +481,10 @@ fn Chain.end_if_hung(edit self, key: Key) {
   // A program is called hung once its patience has run out, and never before.
   spec was_idle = (old @processes)[key].idle
   spec patience = (old @limits).patience
+  spec counted = was_idle.counted - (old @processes)[key].early.excused()
   spec has_run_out = match key.role {
-    :teacher => was_idle.counted >= patience * 10 + (old @processes)[key].early.excused()
-    :learner => was_idle.counted >= patience or was_idle.waited >= patience * 10
+    :teacher => counted >= patience * 10
+    :learner => counted >= patience or was_idle.waited >= patience * 10
   }
 
   claim if not has_run_out { succeeds and identical(@relays, old @relays) }
@@ -492,13 +495,13 @@ fn Chain.end_if_hung(edit self, key: Key) {
   // No wait for a processor, which a learner may be the cause of, stops the run.
   claim if fails { key.role is :teacher and was_idle.counted >= patience * 10 }
 
+  // Time that it lost while its input was coming may have left it that much work to catch up on.
   idle = @processes[key].idle
+  spent = idle.counted - @processes[key].early.excused()
   is_overdue = match key.role {
-    // Time that it lost while its input was coming may have left it that much work to catch up on.
-    :teacher => idle.counted
-      >= @limits.patience * understudy_patience_factor + @processes[key].early.excused()
+    :teacher => spent >= @limits.patience * understudy_patience_factor
     :learner =>
-      idle.counted >= @limits.patience or idle.waited >= @limits.patience * crowded_patience_factor
+      spent >= @limits.patience or idle.waited >= @limits.patience * crowded_patience_factor
   }
 
   if @is_holding_up(key) and is_overdue { @end(key, :hung) }
@@ -551,6 +554,7 @@ fn Chain.feed(edit self, key: Key) {
   if has_read {
     if feed.latest_read >= burst_bytes { fed.is_runner_behind = true }
     fed.idle = Stopwatch.new()
+    fed.has_read = true
   }
 }
 

@@ -19,6 +19,7 @@ const without_terminal = `setsid /bin/sh -c -- "$1"; exit`
 pub data Process {
   // This is none if there was no pipe to be had, and so it never started.
   input: Feed?,
+  has_read: Bool = false,
   output: Splitter = Splitter.new(),
   output_bytes: Int = 0,
   // This is only counted for a learner who's practicing.
@@ -33,7 +34,7 @@ pub data Process {
   total: Stopwatch = Stopwatch.new(),
   // Whether it has been reading or writing faster than the runner in this tick.
   is_runner_behind: Bool = false,
-  // How long it has run while its input was still coming. This only runs for a teacher's version.
+  // How long it has run while its input was still coming.
   early: Stopwatch = Stopwatch.new(),
   caught: Tally = Tally.new(),
   // What a learner's program has written, and then how it ended, wait here to be heard for as long

@@ -89,6 +89,7 @@ pub fn Feed.refill(edit self, input: [Record], is_complete: Bool) -> Bool {
   claim result == (@taken.size > (old @taken).size)
   claim Feed.send.calls.size <= 1
   claim if old @offered == 0 { @taken == old @taken } else { unread_size called }
+  claim before unread_size(_, left) { Feed.empty_pipe(_) returned left }
   claim every unread_size(offer, _) returned unread {
     offer == (old @buffer)[old @at..old @at + old @offered]
       and @taken.size == (old @taken).size + old @offered - unread
@@ -187,7 +188,10 @@ fn Feed.offer(edit self) {
 
 // Returns how many bytes the pipe accepted.
 fn Feed.send(self, bytes: [u8]) -> Size {
-  claim result <= bytes.size
+  claim result <= bytes.size and Net.write_some.calls.size == 1
+  claim every Net.write_some(_, written) returned outcome {
+    written == bytes and if outcome is :sent(count) { result == count }
+  }
 
   :sent(count) = Net.write_some(@writer, bytes) else panic("the pipe is open")
   count

@@ -36,11 +36,13 @@ pub data Process {
   is_runner_behind: Bool = false,
   // How long it has run while its input was still coming.
   early: Stopwatch = Stopwatch.new(),
+  // The work that the looks have caught it doing, for all three clocks.
   caught: Tally = Tally.new(),
   // What a learner's program has written, and then how it ended, wait here to be heard for as long
   // as it's ahead of the teacher's version.
   backlog: Deque<List<u8>> = Deque(),
   ending: Ending? = none,
+  // When its last process was gone.
   ended: MonotonicTime? = none,
 }
 

@@ -1,7 +1,10 @@
 # Notes
 
 ## Open questions
-None.
+These are the places where a rule below doesn't hold in full.
+- **May busy learners spare a teacher's version that would hang by itself?** (Rule 1.) If their loops slow down the version before it, its clock starts later, and it may finish in time. The runner can't tell that version's own pauses from waits for input, so it errs towards making the budget.
+- **May what a program writes to its own input land inside a record?** (Rule 2.) It still gets each byte of its input once, in order. But the runner has to empty the pipe to see a read, and a write can get in first. That splits a record only if it's over 2 KiB, or the program was halfway through it when the runner first saw it write there.
+- **Should a note keep the receipts?** (Rule 6.) A later step gets `input.txt` all at once, without the earlier steps' pace. An understudy that relies on that pace hangs on it. And with a time limit, a program may run out of patience only because its understudy started sooner. The note's line then names the receipts, but can't if they came from standard input.
 
 ## Rules that must always hold
 1. The class gets the finished budget that the teacher's versions would make, whatever any learner's program does. Whether it gets one depends on no learner's program, nor on the time limit.
@@ -17,8 +20,6 @@ None.
 11. In a practice each compared record, mine and the teacher's, is counted exactly once, and as right only if we both wrote it.
 12. A practice changes none of the class's files or notes, and never runs a classmate's program.
 
-Rule 1 rests on estimates of time when the processors are busy. Then a teacher's version that would hang by itself may get away with it, as when the one before it is slowed down and so gives it longer to work.
-
 Rules 8 and 12 don't cover a file that a program names by an absolute path, or by way of a folder outside the class's.
 
 Rule 10 doesn't cover a program that's slow to start. A learner's clocks start once the earlier steps have finished, and in class a classmate's slow or hung program puts that off. So a program that's silent for longer than the patience, or slow before it first reads, may be hung in a practice and get away with it in class.
@@ -30,13 +31,13 @@ Rule 10 doesn't cover a program that's slow to start. A learner's clocks start o
 - A program that has written more than any right one could, which is 200 MiB and a CR for each of 5,000,000 records, is held back until its understudy has caught up. Its time limit doesn't run again until the understudy has finished.
 - If the patience and the time limit run out together, it's the time limit that ended the program.
 - If a teacher's version fails, nothing is known to be right, so the run stops with no budget, no credit and no new notes.
-- A program that waited for a processor while its input was still coming gets that much more patience, to catch up. For a learner's, that starts once it has read something.
+- A learner's program only gets back the time that it waited for a processor, while its input was still coming, from its first read on.
 - A takeover is final. The learner's program is killed, and earns nothing for later records, even if they would have been right.
 - A line may end in LF or CR LF, and an empty line is a record. A last line with no ending counts only if its program then ends cleanly.
 - A program ends cleanly if it exits with 0 and leaves no process running. A learner's program that writes every record and then doesn't, or writes one too many, keeps its credit, and only its note tells of the mistake.
 - No program has a terminal, even when the runner does, so opening /dev/tty fails at once.
 - An exit code from 129 to 159 is reported as the signal that a shell means by it, even if the program chose that code.
-- What a program writes to its own input is dropped, unless it reads that first. It then comes between two records, and may be part of a line. But it can land inside a record that's over 2 KiB, or that the program was halfway through when the runner first saw it write there.
+- What a program writes to its own input is dropped, unless it reads that first. What comes back may be part of a line.
 - A program takes input whenever it reads a byte from its pipe. Working through what it has already read into a buffer of its own doesn't count.
 - A record that's still in a program's own buffer when it's killed was never produced. So if it hangs or is killed by a signal with records missing, its note adds that it may have got further. Only Python is told not to buffer.
 - In class, an unfinished line that's 64 KiB longer than the right one is judged as it stands. In a practice it's one record if it's ever ended, and none otherwise.
@@ -52,7 +53,7 @@ Rule 10 doesn't cover a program that's slow to start. A learner's clocks start o
 - A note has the last 4 KiB of the program's standard error. An understudy's is shown only if it fails.
 - The notes are kept off the class's screen, in files that only the user who ran the class can read. The learners' programs run as that same user, so this guards against accidents and not against snooping.
 - A note's line for practicing has the full paths of the class and the receipts, and the class's patience, memory and any time limit. If the receipts didn't come from a named file, the learner is asked to fill one in.
-- If a program ran out of patience in a class with a time limit, and its example is the whole input, the line for that example names the receipts where it can. The hang may depend on the earlier steps' pace, which `input.txt` doesn't have.
+- If a program ran out of patience in a class with a time limit, and its example is the whole input, the line for that example names the receipts where it can.
 - A practicing program that passes a limit on its output "wrote too much", even if it ended before it could be stopped. As for a teacher's version, line endings and a line that has been begun count towards the limits, and exactly that much is allowed.
 - A practice doesn't stop a program at 200 MiB for as long as it has made no mistake, since the class would credit it. With CR LF endings that's at most about 5 MB more.
 - A record's number has no commas, in a report as in a note.

@@ -31,9 +31,9 @@ Bruno's note shows the wrong record, and the one receipt that brings it about. H
 | `teacher/` | Where the understudies run |
 | `notes/NAME/` | That learner's note, readable only by you. Hand it to them. Each finished run replaces or removes `note.txt`, `input.txt`, `expected.txt`, `example-input.txt` and `example-expected.txt`, and keeps your own files |
 
-A command is a shell line, in any language, that reads records on standard input and writes records on standard output. A record is a line. Without RECEIPTS, the first step gets the runner's standard input. A later step gets each record as soon as the teacher's version of the step before has written it, since a right record is the same whoever is credited with it. So the teacher's versions go at their own pace, whatever the learners' programs do.
+A command is a shell line, in any language, that reads records on standard input and writes records on standard output. A record is a line. Without RECEIPTS, the first step gets the runner's standard input. A later step gets each record as soon as the teacher's version of the step before has written it, since a right record is the same whoever is credited with it. So the teacher's versions go at their own pace, whatever the learners' programs do. Only a time limit makes a learner's program wait for a classmate's.
 
-- `--patience` (3s) is how long a learner's program may go without taking input or writing a record. Its clock starts only once the earlier steps and its own understudy have finished. Working, sleeping and being blocked all count, and waiting for a processor doesn't. But a program is hung anyway once it has kept the class waiting for ten times the patience at a stretch, on the clock. An understudy gets ten times the patience, once the understudy before it has finished. Its waits for a processor never count, so one that loops forever takes longer to stop on a busy machine.
+- `--patience` (3s) is how long a learner's program may go without taking input or writing a record. Its clock starts only once the earlier steps and its own understudy have finished. Working, sleeping and being blocked all count, and waiting for a processor doesn't. But a program is hung anyway once it has kept the class waiting for ten times the patience at a stretch, on the clock. A program that waited for a processor while its input was still coming gets that time back, to catch up. An understudy gets ten times the patience, once the understudy before it has finished. Its waits for a processor never count, so one that loops forever takes longer to stop on a busy machine.
 - `--time-limit` (none) is the most time that each learner's program may take over its whole step, however steadily it reads and writes, such as `30s`. A program that uses it up has hung: it's stopped and keeps its credit, the understudy takes over, and the note says "It used up its time limit." The patience still applies, and whichever runs out first ends the program. Waiting for an earlier step or for a processor doesn't count. The clock runs while the program's own understudy is still working, however far ahead of it the program gets. So that everybody has the same time, the learners' programs take turns: each gets its input only once the earlier steps have handed on all of theirs, and its clock starts then. **One that then reads everything at once and works silently may run out of patience,** though it would keep up without a time limit. An understudy has no time limit, and doesn't wait for a turn.
 - `--memory` (1G) limits each process of a learner's program, as `ulimit -d` does. You can give more or less, such as `2G` or `500M`.
 - A teacher's version fails as soon as its output in one step passes 5,000,000 records or 200 MiB, counting line endings and an unfinished line. Exactly that much is allowed.
@@ -42,7 +42,7 @@ A command is a shell line, in any language, that reads records on standard input
 Waits for a processor are estimated from /proc, by a look at all of a program's processes and threads every 10 ms, or less often if there are many. The measuring has these limits:
 - Work and sleep are right to about one look, and the limit on the clock may come a little late. A program that switches between them faster than that gets an estimate, which may be out by a tenth or so either way. It's never charged more than the time on the clock.
 - A program that switches every millisecond or so, on the same processor as the runner, may get about twice its time limit.
-- A little of the runner's own time for passing on records counts towards a time limit. For `cat` on 200 MiB, less than 0.15 seconds were counted in all.
+- A little of the runner's own time for passing on records counts towards a time limit. For `cat` on 200 MiB, between 0.1 and 0.4 seconds were counted in all.
 - Work that's done on several processors at once counts once. The work of a child that nothing ever waits for is partly missed, so a program that keeps starting brief ones may get several times as long.
 - Waiting for memory or a disk is being blocked, even if a classmate's program is the cause.
 - If Linux has no /proc/PID/task/PID/children, or hides it, all of the time counts.

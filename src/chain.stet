@@ -139,6 +139,8 @@ pub fn rerun(step: Step, input: [Record], limits: Limits, allowance: Cost) -> Tu
     cost = chain.cost_of(0)
     excused = chain.processes[Key { step: 0, role: :learner }].idle.excused()
     if cost.time - excused > allowance.time or cost.bytes > allowance.bytes or tasks.is_canceled() {
+      // Otherwise a flood would be read for as long as it takes to stop.
+      chain.running.pause(Key { step: 0, role: :teacher }, :output, true)
       chain.running.stop_all()
       return none
     }
